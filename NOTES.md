@@ -1,0 +1,22 @@
+# Notes
+
+## Open questions about the spec
+- **What does a selected part "differ" from?** We compare it with the value that the subscriber last
+  heard, or that it had when they subscribed. For a true equality, that's the same as comparing the
+  states before and after the action. For a tolerance, such as "within half a degree", it means that
+  a slow drift is heard once it adds up, where it would otherwise never be heard.
+- **May middleware turn one action into several?** The spec says "rewrite or drop", so it may not.
+  A reducer can return an effect that asks its caller to dispatch more.
+
+## Rules that must always hold
+1. Replaying my log from its checkpoint gives exactly the state that I have now, however the log has
+   been trimmed.
+2. I get each effect once, from the dispatch that caused it. Replaying and trimming never issue one.
+3. I'm notified exactly when the part that I selected differs by my own equality, and never after
+   I've unsubscribed.
+4. A scoped child changes only its own part of the state.
+5. A memoised selector never gives me a stale answer. It agrees with computing it afresh.
+6. An action that my middleware drops leaves no trace, and one that it rewrites is logged as the
+   reducer saw it.
+
+## Other rules that a user would notice
