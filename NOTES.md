@@ -20,3 +20,4 @@
    reducer saw it.
 
 ## Other rules that a user would notice
+- An action that reaches the reducer is logged even if it changes nothing.

@@ -1,19 +1,22 @@
 // The current state, and the log of actions that reproduces it. They're kept in a module of their
 // own so that nothing can change one without the other.
 
-import ./replay_store { Step }
+import ./replay_store { Step, replay }
 
 pub type History<State: Owned + Copy, Action: Owned> {
   pub readonly state: State,
   pub readonly checkpoint: State,
   actions: List<Action> = [],
-}
+  // The checkpoint already includes this many actions at the front of the list. They're removed in
+  // batches, so that trimming after every dispatch doesn't shift the whole log each time.
+  trimmed: Size = 0,
+} where trimmed <= actions.size
 
 pub fn History.new(take state: State) -> History<State, Action> {
   History { state, checkpoint: state }
 }
 
-pub fn History.log(self) -> [Action] { @actions }
+pub fn History.log(self) -> [Action] { @actions[@trimmed..] }
 
 // Reduces the state by an action and logs it, and returns the reducer's effects.
 pub fn History.apply<State, Action, Effect: Owned>(
@@ -25,4 +28,20 @@ pub fn History.apply<State, Action, Effect: Owned>(
   @state = state
   @actions.push(action)
   effects
+}
+
+// Moves the checkpoint forward until the log has at most `keep` actions.
+pub fn History.trim<State, Action, Effect: Owned>(
+  edit self,
+  keep: Size,
+  reduce: pure fn(take State, Action) -> Step<State, Effect> uses nothing,
+) {
+  first_kept = @actions.size - keep
+  if first_kept <= @trimmed { return }
+  @checkpoint = replay(@checkpoint, @actions[@trimmed..first_kept], reduce)
+  @trimmed = first_kept
+  if first_kept >= keep {
+    @trimmed = 0
+    @actions.remove_range(0, first_kept)
+  }
 }

@@ -34,3 +34,14 @@ pub fn Store.dispatch<State, Action, Effect: Owned>(
 ) -> Outcome<Effect> {
   Outcome { effects: @history.apply(action, reduce) }
 }
+
+// Shortens the log to its newest `keep` actions, by replaying the older ones onto the checkpoint.
+// Pass the reducer that they were dispatched with. This costs one reduction for each action that it
+// removes, so it can be called after every dispatch.
+pub fn Store.trim_log<State, Action, Effect: Owned>(
+  edit self,
+  keep: Size,
+  reduce: pure fn(take State, Action) -> Step<State, Effect> uses nothing,
+) {
+  @history.trim(keep, reduce)
+}
