@@ -35,6 +35,21 @@ pub fn Store.dispatch<State, Action, Effect: Owned>(
   Outcome { effects: @history.apply(action, reduce) }
 }
 
+// Dispatches the action that the middleware returns in place of this one. If it returns none, the
+// action is dropped, nothing changes and the result is none.
+//
+// A replay doesn't run middleware, so unlike a reducer it may read a clock or keep a count. To
+// chain two, write `(state, action) => second(state, try first(state, action))`.
+pub fn Store.dispatch_through<State, Action, Effect: Owned>(
+  edit self,
+  take action: Action,
+  middleware: fn(State, take Action) -> Action?,
+  reduce: pure fn(take State, Action) -> Step<State, Effect> uses nothing,
+) -> Outcome<Effect>? {
+  passed = try middleware(@history.state, action)
+  @dispatch(passed, reduce)
+}
+
 // Shortens the log to its newest `keep` actions, by replaying the older ones onto the checkpoint.
 // Pass the reducer that they were dispatched with. This costs one reduction for each action that it
 // removes, so it can be called after every dispatch.

@@ -21,3 +21,13 @@ pub fn reduce(take till: Till, action: Action) -> Step<Till, Effect> {
 
   Step { state: till, effects }
 }
+
+// Middleware that halves a price over 100.
+pub fn discount(_till: Till, take action: Action) -> Action? {
+  if action is :ring_up(price) and price > 100 { Action.ring_up(price / 2) } else { action }
+}
+
+// Middleware that drops a price which has been rung up already.
+pub fn no_repeats(till: Till, take action: Action) -> Action? {
+  if action is :ring_up(price) and till.prices.has(price) { none } else { action }
+}
