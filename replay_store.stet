@@ -5,17 +5,23 @@
 
 pub module
 
-part reducers
+part reducers, selectors
 
+import ./cache { Cache }
 import ./history { History }
 
-pub type Store<State: Owned + Copy, Action: Owned> { history: History<State, Action> }
+// A Selector names something to read from the state, a Value is its answer, and an Input is what a
+// memoised selector computes that from. Each is usually a variant.
+pub type Store<State: Owned + Copy, Action: Owned, Selector: Key + Owned + Copy, Value: Owned + Copy, Input: Owned> {
+  history: History<State, Action>,
+  cache: Cache<State, Selector, Value, Input>,
+}
 
 // What a dispatch leaves for its caller to do.
 pub data Outcome<Effect> { effects: List<Effect> }
 
-pub fn Store.new(take state: State) -> Store<State, Action> {
-  Store { history: History.new(state) }
+pub fn Store.new(take state: State) -> Store<State, Action, Selector, Value, Input> {
+  Store { history: History.new(state), cache: Cache.new() }
 }
 
 pub fn Store.state(self) -> read State { @history.state }
@@ -27,12 +33,14 @@ pub fn Store.checkpoint(self) -> read State { @history.checkpoint }
 pub fn Store.log(self) -> [Action] { @history.log() }
 
 // Reduces the state by an action, and logs the action.
-pub fn Store.dispatch<State, Action, Effect: Owned>(
+pub fn Store.dispatch<State, Action, Selector, Value, Input, Effect: Owned>(
   edit self,
   take action: Action,
   reduce: pure fn(take State, Action) -> Step<State, Effect> uses nothing,
 ) -> Outcome<Effect> {
-  Outcome { effects: @history.apply(action, reduce) }
+  effects = @history.apply(action, reduce)
+  @cache.note_change()
+  Outcome { effects }
 }
 
 // Dispatches the action that the middleware returns in place of this one. If it returns none, the
@@ -40,7 +48,7 @@ pub fn Store.dispatch<State, Action, Effect: Owned>(
 //
 // A replay doesn't run middleware, so unlike a reducer it may read a clock or keep a count. To
 // chain two, write `(state, action) => second(state, try first(state, action))`.
-pub fn Store.dispatch_through<State, Action, Effect: Owned>(
+pub fn Store.dispatch_through<State, Action, Selector, Value, Input, Effect: Owned>(
   edit self,
   take action: Action,
   middleware: fn(State, take Action) -> Action?,
@@ -50,10 +58,25 @@ pub fn Store.dispatch_through<State, Action, Effect: Owned>(
   @dispatch(passed, reduce)
 }
 
+// Answers a selector for the current state, from the cache if its input hasn't changed. The answer
+// is a copy, so put a large one in a Frozen.
+pub fn Store.select(
+  edit self,
+  selector: Selector,
+  selectors: Selectors<State, Selector, Value, Input>,
+) -> Value {
+  @cache.switch_to(selectors)
+  @cache.refresh(@history.state, selector, selectors)
+  @cache.answer(selector)
+}
+
+// Returns how many answers have been computed and not taken from the cache.
+pub fn Store.computations(self) -> Int { @cache.computations }
+
 // Shortens the log to its newest `keep` actions, by replaying the older ones onto the checkpoint.
 // Pass the reducer that they were dispatched with. This costs one reduction for each action that it
 // removes, so it can be called after every dispatch.
-pub fn Store.trim_log<State, Action, Effect: Owned>(
+pub fn Store.trim_log<State, Action, Selector, Value, Input, Effect: Owned>(
   edit self,
   keep: Size,
   reduce: pure fn(take State, Action) -> Step<State, Effect> uses nothing,

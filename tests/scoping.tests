@@ -67,7 +67,7 @@ fn reduce_chain(
 }
 
 test "nested scopes keep to their parts, and replay" (actions: List<(Bool, ShopAction)>) {
-  var store = Store<List<Shop>, (Bool, ShopAction)>.new([Shop {}, Shop {}])
+  var store = Store<List<Shop>, (Bool, ShopAction), (), (), ()>.new([Shop {}, Shop {}])
   for action in actions {
     other = if action.0 { 0 } else { 1 }
     before = copy store.state()[other]

@@ -1,0 +1,52 @@
+// The memoised answers of a store's selectors.
+
+import ./replay_store { Selectors }
+
+// The latest answer to each selector that has been asked.
+pub type Cache<State, Selector: Key + Owned + Copy, Value: Owned, Input: Owned> {
+  filled_by: Selectors<State, Selector, Value, Input>? = none,
+  entries: Map<Selector, Entry<Value, Input>> = Map(),
+  // Counts the changes to the state, so that an input is picked and compared once for each change,
+  // however many callers ask for that selector.
+  revision: Int = 0,
+  pub readonly computations: Int = 0,
+}
+
+type Entry<Value, Input> { input: Input, value: Value, checked_at: Int }
+
+pub fn Cache.new() -> Cache<State, Selector, Value, Input> { Cache {} }
+
+// This has to follow every change to the state.
+pub fn Cache.note_change(edit self) { @revision += 1 }
+
+// Forgets every answer if these aren't the functions that gave them.
+pub fn Cache.switch_to(edit self, selectors: Selectors<State, Selector, Value, Input>) {
+  if @filled_by is some(current) and current == selectors { return }
+  @entries.clear()
+  @filled_by = selectors
+}
+
+// Brings a selector's answer up to date. The selectors have to be the ones last switched to.
+pub fn Cache.refresh(
+  edit self,
+  state: State,
+  selector: Selector,
+  selectors: Selectors<State, Selector, Value, Input>,
+) {
+  if @entries.get(selector)?.checked_at == @revision { return }
+  input = selectors.input_of(state, selector)
+  if edit @entries.get(selector) is some(entry) and selectors.is_same_input(entry.input, input) {
+    entry.checked_at = @revision
+    return
+  }
+
+  value = selectors.compute(input)
+  @entries[selector] = Entry { input, value, checked_at: @revision }
+  @computations += 1
+}
+
+// Returns the answer to a selector that has just been refreshed.
+pub fn Cache.answer(self, selector: Selector) -> read Value {
+  entry = @entries.get(selector) else panic("a selector is refreshed before it's read")
+  entry.value
+}

@@ -1,0 +1,51 @@
+// A selector is named by a value of the user's own type, such as `:total` or `:shape(id)`, and that
+// value is its key in the cache. It's answered in two steps: a cheap one picks an input out of the
+// state, and a costly one computes from that input alone. Since the second step never sees the
+// state, it can't depend on anything that the cache doesn't compare.
+
+part of replay_store
+
+// The functions that answer all of a program's selectors. They're stored functions and not closures
+// so that they're pure, and so that the cache can tell when it's passed different ones.
+pub type Selectors<State, Selector, Value: Owned, Input> {
+  internal input_of: fn(State, Selector) -> Input,
+  internal compute: fn(Input) -> Value,
+  internal is_same_input: fn(Input, Input) -> Bool,
+}
+
+// Selectors that compute again only when their input has changed.
+//
+// An input has to be a Key, since for other types `==` can hide a change: it ignores the order of a
+// Map, and the sign of a float's zero. For those, see `memoised_by`.
+pub fn memoised<State, Selector, Value: Owned, Input: Key>(
+  take input_of: fn(State, Selector) -> Input,
+  take compute: fn(Input) -> Value,
+) -> Selectors<State, Selector, Value, Input> {
+  Selectors { input_of, compute, is_same_input: are_equal }
+}
+
+// The same for an input of any type. Answers are fresh only if `compute` gives the same value for
+// any two inputs that `is_same_input` accepts, and that's for the caller to make sure of.
+pub fn memoised_by<State, Selector, Value: Owned, Input>(
+  take input_of: fn(State, Selector) -> Input,
+  take is_same_input: fn(Input, Input) -> Bool,
+  take compute: fn(Input) -> Value,
+) -> Selectors<State, Selector, Value, Input> {
+  Selectors { input_of, compute, is_same_input }
+}
+
+// Selectors that are cheap enough to run again after every action.
+pub fn plain<State, Selector, Value: Owned + Copy>(
+  take select: fn(State, Selector) -> Value,
+) -> Selectors<State, Selector, Value, Value> {
+  Selectors { input_of: select, compute: unchanged, is_same_input: never_same }
+}
+
+// Answers a selector with no cache.
+pub fn Selectors.fresh(self, state: State, selector: Selector) -> Value {
+  @compute(@input_of(state, selector))
+}
+
+fn are_equal<T: Equal>(a: T, b: T) -> Bool { a == b }
+fn never_same<T>(_a: T, _b: T) -> Bool { false }
+fn unchanged<T: Copy>(value: T) -> T { value }

@@ -1,0 +1,54 @@
+import replay_store { Step, Store, memoised_by, plain }
+import ./till { Till, TillStore, reduce, selectors }
+
+test "a selector computes again only when its input has changed" {
+  var store = TillStore.new(Till { prices: [1, 2] })
+  expect store.select(:total, selectors()) == :cents(3)
+  expect store.select(:total, selectors()) == :cents(3) and store.computations() == 1
+
+  _ = store.dispatch(:relabel("back"), reduce)
+  expect store.select(:total, selectors()) == :cents(3) and store.computations() == 1
+
+  _ = store.dispatch(:ring_up(4), reduce)
+  expect store.select(:total, selectors()) == :cents(7) and store.computations() == 2
+}
+
+test "selectors with different arguments don't evict each other" {
+  var store = TillStore.new(Till { prices: [1, 2] })
+  for _ in 0..3 {
+    expect store.select(:price(0), selectors()) == :cents(1)
+    expect store.select(:price(1), selectors()) == :cents(2)
+  }
+
+  expect store.computations() == 2
+}
+
+test "an answer from other functions isn't reused" {
+  var store = TillStore.new(Till { prices: [1, 2] })
+  expect store.select(:total, selectors(fee: 0)) == :cents(3)
+  expect store.select(:total, selectors(fee: 10)) == :cents(13)
+  expect store.select(:total, selectors(fee: 0)) == :cents(3)
+}
+
+fn set(take _reading: F64, reading: F64) -> Step<F64, ()> { Step { state: reading } }
+fn whole(reading: F64, _selector: ()) -> F64 { reading }
+fn inverse(reading: F64) -> F64 { 1.0 / reading }
+fn same_bits(a: F64, b: F64) -> Bool { a.bits() == b.bits() }
+
+test "a plain selector sees a change that == would hide" {
+  readings = plain(whole)
+  var store = Store<F64, F64, (), F64, F64>.new(0.0)
+  expect same_bits(store.select((), readings), 0.0)
+  _ = store.dispatch(-0.0, set)
+  expect same_bits(store.select((), readings), -0.0)
+}
+
+test "a float can be an input, given a test for when two are the same" {
+  inverses = memoised_by(whole, same_bits, inverse)
+  var store = Store<F64, F64, (), F64, F64>.new(0.0)
+  expect store.select((), inverses) == F64.infinity()
+  _ = store.dispatch(0.0, set)
+  expect store.select((), inverses) == F64.infinity() and store.computations() == 1
+  _ = store.dispatch(-0.0, set)
+  expect store.select((), inverses) == -F64.infinity()
+}
