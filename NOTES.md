@@ -21,3 +21,5 @@
 
 ## Other rules that a user would notice
 - An action that reaches the reducer is logged even if it changes nothing.
+- Subscribing gives no notification. Each later dispatch gives a subscription at most one, and they
+  come in the order that the subscriptions were made.

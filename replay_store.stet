@@ -9,19 +9,36 @@ part reducers, selectors
 
 import ./cache { Cache }
 import ./history { History }
+import ./subscribers { Subscribers }
 
 // A Selector names something to read from the state, a Value is its answer, and an Input is what a
 // memoised selector computes that from. Each is usually a variant.
 pub type Store<State: Owned + Copy, Action: Owned, Selector: Key + Owned + Copy, Value: Owned + Copy, Input: Owned> {
   history: History<State, Action>,
   cache: Cache<State, Selector, Value, Input>,
+  subscribers: Subscribers<Selector, Value>,
 }
 
-// What a dispatch leaves for its caller to do.
-pub data Outcome<Effect> { effects: List<Effect> }
+// A store never gives out the same id twice. It means nothing to another store.
+pub data Subscription { id: Int }
+
+// `previous` is what this subscriber last heard, or else the value when it subscribed.
+pub data Notification<Selector, Value> {
+  subscription: Subscription,
+  selector: Selector,
+  previous: Value,
+  value: Value,
+}
+
+// What a dispatch leaves for its caller to do. The effects are in the reducer's order, and the
+// notifications are in the order that their subscriptions were made.
+pub data Outcome<Effect, Selector, Value> {
+  effects: List<Effect>,
+  notifications: List<Notification<Selector, Value>>,
+}
 
 pub fn Store.new(take state: State) -> Store<State, Action, Selector, Value, Input> {
-  Store { history: History.new(state), cache: Cache.new() }
+  Store { history: History.new(state), cache: Cache.new(), subscribers: Subscribers.new() }
 }
 
 pub fn Store.state(self) -> read State { @history.state }
@@ -32,15 +49,18 @@ pub fn Store.checkpoint(self) -> read State { @history.checkpoint }
 // Returns the actions that have reached the reducer since the checkpoint, oldest first.
 pub fn Store.log(self) -> [Action] { @history.log() }
 
-// Reduces the state by an action, and logs the action.
+// Reduces the state by an action, logs the action, and works out who is due a notification.
 pub fn Store.dispatch<State, Action, Selector, Value, Input, Effect: Owned>(
   edit self,
   take action: Action,
   reduce: pure fn(take State, Action) -> Step<State, Effect> uses nothing,
-) -> Outcome<Effect> {
+  selectors: Selectors<State, Selector, Value, Input>,
+) -> Outcome<Effect, Selector, Value> {
   effects = @history.apply(action, reduce)
   @cache.note_change()
-  Outcome { effects }
+  @cache.switch_to(selectors)
+  notifications = @subscribers.notify(@history.state, edit @cache, selectors)
+  Outcome { effects, notifications }
 }
 
 // Dispatches the action that the middleware returns in place of this one. If it returns none, the
@@ -53,9 +73,10 @@ pub fn Store.dispatch_through<State, Action, Selector, Value, Input, Effect: Own
   take action: Action,
   middleware: fn(State, take Action) -> Action?,
   reduce: pure fn(take State, Action) -> Step<State, Effect> uses nothing,
-) -> Outcome<Effect>? {
+  selectors: Selectors<State, Selector, Value, Input>,
+) -> Outcome<Effect, Selector, Value>? {
   passed = try middleware(@history.state, action)
-  @dispatch(passed, reduce)
+  @dispatch(passed, reduce, selectors)
 }
 
 // Answers a selector for the current state, from the cache if its input hasn't changed. The answer
@@ -68,6 +89,22 @@ pub fn Store.select(
   @cache.switch_to(selectors)
   @cache.refresh(@history.state, selector, selectors)
   @cache.answer(selector)
+}
+
+// Asks for a notification from each dispatch that changes a selector's answer. None is due for the
+// current answer, which `select` gives.
+pub fn Store.subscribe(
+  edit self,
+  take selector: Selector,
+  selectors: Selectors<State, Selector, Value, Input>,
+) -> Subscription {
+  current = @select(selector, selectors)
+  @subscribers.add(selector, current)
+}
+
+// Ends a subscription. Returns false if it had already ended.
+pub fn Store.unsubscribe(edit self, subscription: Subscription) -> Bool {
+  @subscribers.remove(subscription)
 }
 
 // Returns how many answers have been computed and not taken from the cache.

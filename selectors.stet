@@ -11,6 +11,9 @@ pub type Selectors<State, Selector, Value: Owned, Input> {
   internal input_of: fn(State, Selector) -> Input,
   internal compute: fn(Input) -> Value,
   internal is_same_input: fn(Input, Input) -> Bool,
+  // The user's equality. A subscriber is notified when this is false of what it last heard and the
+  // current value, in that order. `are_equal` compares with `==`.
+  internal is_same: fn(Value, Value) -> Bool,
 }
 
 // Selectors that compute again only when their input has changed.
@@ -20,8 +23,9 @@ pub type Selectors<State, Selector, Value: Owned, Input> {
 pub fn memoised<State, Selector, Value: Owned, Input: Key>(
   take input_of: fn(State, Selector) -> Input,
   take compute: fn(Input) -> Value,
+  take is_same: fn(Value, Value) -> Bool,
 ) -> Selectors<State, Selector, Value, Input> {
-  Selectors { input_of, compute, is_same_input: are_equal }
+  Selectors { input_of, compute, is_same_input: are_equal, is_same }
 }
 
 // The same for an input of any type. Answers are fresh only if `compute` gives the same value for
@@ -30,15 +34,17 @@ pub fn memoised_by<State, Selector, Value: Owned, Input>(
   take input_of: fn(State, Selector) -> Input,
   take is_same_input: fn(Input, Input) -> Bool,
   take compute: fn(Input) -> Value,
+  take is_same: fn(Value, Value) -> Bool,
 ) -> Selectors<State, Selector, Value, Input> {
-  Selectors { input_of, compute, is_same_input }
+  Selectors { input_of, compute, is_same_input, is_same }
 }
 
 // Selectors that are cheap enough to run again after every action.
 pub fn plain<State, Selector, Value: Owned + Copy>(
   take select: fn(State, Selector) -> Value,
+  take is_same: fn(Value, Value) -> Bool,
 ) -> Selectors<State, Selector, Value, Value> {
-  Selectors { input_of: select, compute: unchanged, is_same_input: never_same }
+  Selectors { input_of: select, compute: unchanged, is_same_input: never_same, is_same }
 }
 
 // Answers a selector with no cache.
@@ -46,6 +52,7 @@ pub fn Selectors.fresh(self, state: State, selector: Selector) -> Value {
   @compute(@input_of(state, selector))
 }
 
-fn are_equal<T: Equal>(a: T, b: T) -> Bool { a == b }
+pub fn are_equal<T: Equal>(a: T, b: T) -> Bool { a == b }
+
 fn never_same<T>(_a: T, _b: T) -> Bool { false }
 fn unchanged<T: Copy>(value: T) -> T { value }

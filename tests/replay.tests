@@ -1,10 +1,10 @@
 import replay_store { replay }
-import ./till { Action, Till, TillStore, reduce }
+import ./till { Action, Till, TillStore, reduce, selectors }
 
 test "a dispatch changes the state, logs the action and returns its effects in order" {
   var store = TillStore.new(Till { label: "front" })
-  expect store.dispatch(:ring_up(5), reduce).effects == [:beep, :print(5)]
-  expect store.dispatch(:relabel("back"), reduce).effects == []
+  expect store.dispatch(:ring_up(5), reduce, selectors()).effects == [:beep, :print(5)]
+  expect store.dispatch(:relabel("back"), reduce, selectors()).effects == []
   expect store.state() == Till { prices: [5], label: "back" }
   expect store.log() == [:ring_up(5), :relabel("back")]
   expect store.checkpoint() == Till { label: "front" }
@@ -12,7 +12,7 @@ test "a dispatch changes the state, logs the action and returns its effects in o
 
 test "an action that changes nothing is still logged" {
   var store = TillStore.new(Till {})
-  _ = store.dispatch(:void_last, reduce)
+  _ = store.dispatch(:void_last, reduce, selectors())
   expect store.state() == Till {} and store.log() == [:void_last]
 }
 
@@ -22,7 +22,7 @@ test "each prefix of the log replays to the state of that time" (
 ) {
   var store = TillStore.new(start), states: List<Till> = [start]
   for action in actions {
-    _ = store.dispatch(action, reduce)
+    _ = store.dispatch(action, reduce, selectors())
     states.push(store.state())
   }
 
@@ -33,7 +33,7 @@ test "each prefix of the log replays to the state of that time" (
 
 test "trimming moves the oldest actions into the checkpoint" {
   var store = TillStore.new(Till {})
-  for price in [1, 2, 3, 4, 5] { _ = store.dispatch(:ring_up(u8(price)), reduce) }
+  for price in [1, 2, 3, 4, 5] { _ = store.dispatch(:ring_up(u8(price)), reduce, selectors()) }
 
   store.trim_log(each(5, 6, 1 << 56), reduce)
   expect store.checkpoint().prices == [] and store.log().size == 5
@@ -53,7 +53,7 @@ test "a log that's trimmed after every dispatch still replays" (actions: List<Ac
   keep = each(0..4)
   var store = TillStore.new(Till {})
   for done, action in actions {
-    _ = store.dispatch(action, reduce)
+    _ = store.dispatch(action, reduce, selectors())
     store.trim_log(keep, reduce)
     expect store.log() == actions[..=done].last_items(keep)
     expect replay(store.checkpoint(), store.log(), reduce) == store.state()

@@ -1,4 +1,4 @@
-import replay_store { Step, Store, replay, scope }
+import replay_store { Step, Store, are_equal, plain, replay, scope }
 import ./till { Till }
 
 type Lane = north | south | east
@@ -66,12 +66,14 @@ fn reduce_chain(
   Step { state: shops, effects }
 }
 
+fn nothing(_shops: List<Shop>, _selector: ()) -> () { () }
+
 test "nested scopes keep to their parts, and replay" (actions: List<(Bool, ShopAction)>) {
   var store = Store<List<Shop>, (Bool, ShopAction), (), (), ()>.new([Shop {}, Shop {}])
   for action in actions {
     other = if action.0 { 0 } else { 1 }
     before = copy store.state()[other]
-    _ = store.dispatch(action, reduce_chain)
+    _ = store.dispatch(action, reduce_chain, plain(nothing, are_equal))
     expect store.state()[other] == before
   }
 

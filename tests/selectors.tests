@@ -6,10 +6,10 @@ test "a selector computes again only when its input has changed" {
   expect store.select(:total, selectors()) == :cents(3)
   expect store.select(:total, selectors()) == :cents(3) and store.computations() == 1
 
-  _ = store.dispatch(:relabel("back"), reduce)
+  _ = store.dispatch(:relabel("back"), reduce, selectors())
   expect store.select(:total, selectors()) == :cents(3) and store.computations() == 1
 
-  _ = store.dispatch(:ring_up(4), reduce)
+  _ = store.dispatch(:ring_up(4), reduce, selectors())
   expect store.select(:total, selectors()) == :cents(7) and store.computations() == 2
 }
 
@@ -36,19 +36,19 @@ fn inverse(reading: F64) -> F64 { 1.0 / reading }
 fn same_bits(a: F64, b: F64) -> Bool { a.bits() == b.bits() }
 
 test "a plain selector sees a change that == would hide" {
-  readings = plain(whole)
+  readings = plain(whole, same_bits)
   var store = Store<F64, F64, (), F64, F64>.new(0.0)
   expect same_bits(store.select((), readings), 0.0)
-  _ = store.dispatch(-0.0, set)
+  _ = store.dispatch(-0.0, set, readings)
   expect same_bits(store.select((), readings), -0.0)
 }
 
 test "a float can be an input, given a test for when two are the same" {
-  inverses = memoised_by(whole, same_bits, inverse)
+  inverses = memoised_by(whole, same_bits, inverse, same_bits)
   var store = Store<F64, F64, (), F64, F64>.new(0.0)
   expect store.select((), inverses) == F64.infinity()
-  _ = store.dispatch(0.0, set)
+  _ = store.dispatch(0.0, set, inverses)
   expect store.select((), inverses) == F64.infinity() and store.computations() == 1
-  _ = store.dispatch(-0.0, set)
+  _ = store.dispatch(-0.0, set, inverses)
   expect store.select((), inverses) == -F64.infinity()
 }

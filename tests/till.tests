@@ -1,7 +1,7 @@
 // A small program that the other tests share. The order of its actions matters, so a log that
 // loses, repeats or swaps one replays to a different state.
 
-import replay_store { Selectors, Step, Store, memoised }
+import replay_store { Selectors, Step, Store, are_equal, memoised }
 
 pub data Till { prices: List<u8> = [], label: Text = "" }
 pub type Action = ring_up(u8) | void_last | relabel(Text)
@@ -53,4 +53,4 @@ pub fn compute(input: Input, fee: Int) -> Value {
 }
 
 // A different fee makes different selectors under the same names.
-pub fn selectors(fee: Int = 0) -> TillSelectors { memoised(input_of, compute(_, fee)) }
+pub fn selectors(fee: Int = 0) -> TillSelectors { memoised(input_of, compute(_, fee), are_equal) }

@@ -1,0 +1,61 @@
+import replay_store { Notification, Step, Store, Subscription, plain }
+import ./till { Action, Till, TillStore, reduce, selectors }
+
+fn notified(edit store: TillStore, take action: Action) -> List<Subscription> {
+  store.dispatch(action, reduce, selectors()).notifications.map(due => due.subscription)
+}
+
+test "a subscriber hears of its own part, and of no other" {
+  var store = TillStore.new(Till { prices: [1] })
+  total = store.subscribe(:total, selectors())
+  label = store.subscribe(:label, selectors())
+  expect store.dispatch(:ring_up(2), reduce, selectors()).notifications == [
+    Notification { subscription: total, selector: :total, previous: :cents(1), value: :cents(3) },
+  ]
+
+  expect notified(edit store, :relabel("back")) == [label]
+  expect notified(edit store, :relabel("back")) == []
+}
+
+test "a new input that gives the same answer notifies nobody" {
+  var store = TillStore.new(Till {})
+  _ = store.subscribe(:total, selectors())
+  expect notified(edit store, :ring_up(0)) == [] and store.computations() == 2
+}
+
+test "subscribers to one selector share its computation" {
+  var store = TillStore.new(Till {})
+  subscriptions = List.filled_by(5, _ => store.subscribe(:total, selectors()))
+  expect notified(edit store, :ring_up(1)) == subscriptions and store.computations() == 2
+}
+
+test "unsubscribing silences one subscriber, and leaves the rest in order" {
+  var store = TillStore.new(Till {})
+  subscriptions = List.filled_by(4, _ => store.subscribe(:total, selectors()))
+  expect store.unsubscribe(subscriptions[0])
+  newest = store.subscribe(:total, selectors())
+  expect not store.unsubscribe(subscriptions[0])
+  expect notified(edit store, :ring_up(1)) == copy subscriptions[1..] + [newest]
+}
+
+fn set(take _degrees: F64, degrees: F64) -> Step<F64, ()> { Step { state: degrees } }
+fn whole(degrees: F64, _selector: ()) -> F64 { degrees }
+fn is_close(a: F64, b: F64) -> Bool { (a - b).abs() < 0.5 }
+fn has_not_risen(heard: F64, current: F64) -> Bool { current <= heard }
+
+fn heard(readings: [F64], take is_same: fn(F64, F64) -> Bool) -> List<(F64, F64)> {
+  degrees = plain(whole, is_same)
+  var store = Store<F64, F64, (), F64, F64>.new(20.0)
+  _ = store.subscribe((), degrees)
+  readings.flat_map(reading => {
+    store.dispatch(reading, set, degrees).notifications.map(due => (due.previous, due.value))
+  })
+}
+
+test "changes that are each within a tolerance are heard once they add up" {
+  expect heard([20.25, 20.5, 20.75, 21.0, 20.75], is_close) == [(20.0, 20.5), (20.5, 21.0)]
+}
+
+test "the equality is given what was heard, and then the current value" {
+  expect heard([19.0, 22.0, 21.0, 23.0], has_not_risen) == [(20.0, 22.0), (22.0, 23.0)]
+}
