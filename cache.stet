@@ -50,3 +50,7 @@ pub fn Cache.answer(self, selector: Selector) -> read Value {
   entry = @entries.get(selector) else panic("a selector is refreshed before it's read")
   entry.value
 }
+
+pub fn Cache.keep_only(edit self, selectors: Set<Selector>) {
+  @entries.retain((selector, _) => selectors.has(selector))
+}

@@ -120,3 +120,7 @@ pub fn Store.trim_log<State, Action, Selector, Value, Input, Effect: Owned>(
 ) {
   @history.trim(keep, reduce)
 }
+
+// Frees the cached answers of selectors that have no subscriber. The cache keeps one answer for
+// each selector that has been asked, so call this now and then if they take ever new arguments.
+pub fn Store.trim_cache(edit self) { @cache.keep_only(@subscribers.selectors()) }

@@ -23,6 +23,12 @@ pub fn Subscribers.remove(edit self, subscription: Subscription) -> Bool {
   @watches.swap_remove(subscription.id) is not none
 }
 
+pub fn Subscribers.selectors(self) -> Set<Selector> {
+  var selectors = Set<Selector>()
+  for _, watch in @watches { selectors.add(watch.selector) }
+  selectors
+}
+
 // Returns a notification for each subscriber whose part differs from what it last heard, and takes
 // that as heard. The cache has to have been switched to these selectors.
 pub fn Subscribers.notify<Selector, Value, State, Input: Owned>(

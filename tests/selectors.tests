@@ -30,6 +30,15 @@ test "an answer from other functions isn't reused" {
   expect store.select(:total, selectors(fee: 0)) == :cents(3)
 }
 
+test "trimming the cache forgets only the answers that nobody is subscribed to" {
+  var store = TillStore.new(Till { prices: [1, 2] })
+  _ = store.subscribe(:total, selectors())
+  _ = store.unsubscribe(store.subscribe(:price(0), selectors()))
+  store.trim_cache()
+  expect store.select(:total, selectors()) == :cents(3) and store.computations() == 2
+  expect store.select(:price(0), selectors()) == :cents(1) and store.computations() == 3
+}
+
 fn set(take _reading: F64, reading: F64) -> Step<F64, ()> { Step { state: reading } }
 fn whole(reading: F64, _selector: ()) -> F64 { reading }
 fn inverse(reading: F64) -> F64 { 1.0 / reading }
