@@ -1,0 +1,123 @@
+// Compares the store with a model that's written from the spec. The model has no cache and no
+// checkpoint: it keeps every action and state, and answers each query straight from the state.
+
+import replay_store { Notification, Subscription, memoised, replay }
+import ./till { Action, Effect, Query, Till, TillStore, Value, compute, input_of, reduce }
+
+type Few = Int where 0 <= it < 6
+
+// Some calls pass other selectors than the last one did, with a fee or a looser equality.
+data Rules { has_fee: Bool, is_loose: Bool }
+
+type Call =
+  | dispatch(Action)
+  | dispatch_through(Action)
+  | select(Query)
+  | subscribe(Query)
+  | unsubscribe(Few)
+  | trim_log(Few)
+  | trim_cache
+  | switch_to(Rules)
+
+fn is_same(a: Value, b: Value, is_loose: Bool) -> Bool {
+  if is_loose and a is :cents(x) and b is :cents(y) { (x - y).abs() < 10 } else { a == b }
+}
+
+data Listener { subscription: Subscription, query: Query, heard: Value, is_active: Bool = true }
+
+data Model {
+  states: List<Till> = [Till {}],
+  actions: List<Action> = [],
+  trimmed: Int = 0,
+  listeners: List<Listener> = [],
+  rules: Rules = Rules { has_fee: false, is_loose: false },
+}
+
+fn Model.state(self) -> read Till { @states[@states.size - 1] }
+
+fn Model.answer(self, query: Query) -> Value {
+  prices = @state().prices
+  match query {
+    :total => :cents(prices.map(Int).sum() + if @rules.has_fee { 7 } else { 0 })
+    :price(at) => if at < prices.size { :cents(prices[at]) } else { :missing }
+    :label => :text(@state().label)
+  }
+}
+
+fn Model.dispatch(edit self, action: Action) -> (List<Effect>, List<Notification<Query, Value>>) {
+  step = reduce(@state(), action)
+  @states.push(step.state)
+  @actions.push(action)
+  var due = List<Notification<Query, Value>>()
+  for at, listener in copy @listeners {
+    value = @answer(listener.query)
+    if listener.is_active and not is_same(listener.heard, value, @rules.is_loose) {
+      due.push(Notification {
+        subscription: listener.subscription,
+        selector: listener.query,
+        previous: listener.heard,
+        value,
+      })
+
+      @listeners[at].heard = value
+    }
+  }
+
+  (step.effects, due)
+}
+
+fn middleware(state: Till, take action: Action) -> Action? {
+  till.no_repeats(state, try till.discount(state, action))
+}
+
+fn call_both(edit store: TillStore, edit model: Model, call: Call) {
+  fee = if model.rules.has_fee { 7 } else { 0 }
+  selectors = memoised(input_of, compute(_, fee), is_same(_, _, model.rules.is_loose))
+  match call {
+    :dispatch(action) => {
+      outcome = store.dispatch(action, reduce, selectors)
+      expect (outcome.effects, outcome.notifications) == model.dispatch(action)
+    }
+    :dispatch_through(action) => {
+      outcome = store.dispatch_through(action, middleware, reduce, selectors)
+      if middleware(model.state(), action) is some(passed) {
+        expect outcome is some(done)
+          and (done.effects, done.notifications) == model.dispatch(passed)
+      } else {
+        expect outcome is none
+      }
+    }
+    :select(query) => {
+      expect store.select(query, selectors) == model.answer(query)
+      expect selectors.fresh(store.state(), query) == model.answer(query)
+    }
+    :subscribe(query) => {
+      subscription = store.subscribe(query, selectors)
+      expect model.listeners.all(listener => listener.subscription != subscription)
+      heard = model.answer(query)
+      model.listeners.push(Listener { subscription, query, heard })
+    }
+    :unsubscribe(at) => if edit model.listeners.get(at) is some(listener) {
+      expect store.unsubscribe(listener.subscription) == listener.is_active
+      listener.is_active = false
+    }
+    :trim_log(keep) => {
+      store.trim_log(keep, reduce)
+      model.trimmed = max(model.trimmed, model.actions.size - keep)
+    }
+    :trim_cache => store.trim_cache()
+    :switch_to(rules) => model.rules = rules
+  }
+}
+
+test "any series of calls agrees with the model" (watched: List<Query>, calls: List<Call>) {
+  var store = TillStore.new(Till {}), model = Model {}
+  for query in watched { call_both(edit store, edit model, :subscribe(query)) }
+  for call in calls {
+    call_both(edit store, edit model, call)
+    expect store.state() == model.state()
+    expect store.checkpoint() == model.states[model.trimmed]
+    expect store.log() == model.actions[model.trimmed..]
+    expect replay(store.checkpoint(), store.log(), reduce) == store.state()
+  }
+}
