@@ -1,0 +1,85 @@
+// A drawing editor that keeps its document in a store.
+
+import replay_store { Selectors, Step, Store, are_equal, memoised, replay, scope }
+import ./canvas
+
+data Document { title: Text, shapes: List<canvas.Rectangle> = [] }
+type Action = canvas(canvas.Action) | rename(Text) | save
+type Effect = canvas(canvas.Effect) | write_file(Text)
+
+fn reduce(take document: Document, action: Action) -> Step<Document, Effect> {
+  var effects = List<Effect>()
+  match action {
+    :canvas(inner) => effects = scope(edit document.shapes, inner, canvas.reduce, Effect.canvas)
+    :rename(title) => document.title = title
+    :save => effects = [:write_file(document.title)]
+  }
+
+  Step { state: document, effects }
+}
+
+// Middleware that drops a rectangle with no area, and tidies a title.
+fn tidy(_document: Document, take action: Action) -> Action? {
+  match action {
+    :canvas(:draw(shape)) if shape.width == 0 or shape.height == 0 => none
+    :rename(title) => Action.rename(title.trim())
+    else => action
+  }
+}
+
+// Each label on the screen is a selector, whose answer is its text.
+type Label = title_bar | status_bar
+
+// An input has a case for each computation, and holds all that it needs.
+type Input = title(Text) | area(List<canvas.Rectangle>)
+
+fn input_of(document: Document, label: Label) -> Input {
+  match label {
+    :title_bar => :title(document.title)
+    :status_bar => :area(document.shapes)
+  }
+}
+
+fn compute(input: Input) -> Text {
+  match input {
+    :title(title) => "{title} - Sketch"
+    :area(shapes) => "area {shapes.sum(shape => Int(shape.width) * shape.height)}"
+  }
+}
+
+fn labels() -> Selectors<Document, Label, Text, Input> { memoised(input_of, compute, are_equal) }
+
+type Editor = Store<Document, Action, Label, Text, Input>
+
+// The store only says what's due. This is the one place that does it.
+fn send(edit editor: Editor, take action: Action) {
+  Console.print("> {action}")
+  outcome = editor.dispatch_through(action, tidy, reduce, labels()) else {
+    Console.print("  dropped")
+    return
+  }
+
+  for due in outcome.notifications { Console.print("  redraw {due.selector}: {due.value}") }
+  for effect in outcome.effects {
+    match effect {
+      :canvas(:beep) => Console.print("  beep")
+      :write_file(title) => Console.print("  would write {title}.sketch")
+    }
+  }
+}
+
+fn main() {
+  var editor = Editor.new(Document { title: "Untitled" })
+  for label in Label.all { _ = editor.subscribe(label, labels()) }
+
+  send(edit editor, :canvas(:erase_last))
+  send(edit editor, :canvas(:draw(canvas.Rectangle { width: 4, height: 3 })))
+  send(edit editor, :canvas(:draw(canvas.Rectangle { width: 0, height: 9 })))
+  send(edit editor, :rename("  Shed "))
+  send(edit editor, :save)
+
+  editor.trim_log(2, reduce)
+  replayed = replay(editor.checkpoint(), editor.log(), reduce)
+  Console.print("log: {editor.log()}")
+  Console.print("replay matches, with nothing written again: {replayed == editor.state()}")
+}
