@@ -1,0 +1,87 @@
+// Times each call on a large store. Build it first, since a run without that isn't optimized.
+
+import replay_store { Selectors, Step, Store, are_equal, memoised, replay, scope }
+
+const cell_count = 1_000_000
+const subscriber_count = 100_000
+
+data Sheet { cells: List<Int>, cursor: Int = 0 }
+type Action = bump(Int) | move_to(Int)
+type Query = cell(Int) | total
+type Input = cell(Int) | total(List<Int>)
+
+fn bump(take cells: List<Int>, at: Int) -> Step<List<Int>, Int> {
+  cells[at] += 1
+  Step { state: cells, effects: [at] }
+}
+
+fn reduce(take sheet: Sheet, action: Action) -> Step<Sheet, Int> {
+  var effects = List<Int>()
+  match action {
+    :bump(at) => effects = scope(edit sheet.cells, at, bump, effect => effect)
+    :move_to(at) => sheet.cursor = at
+  }
+
+  Step { state: sheet, effects }
+}
+
+fn input_of(sheet: Sheet, query: Query) -> Input {
+  match query {
+    :cell(at) => :cell(sheet.cells[at])
+    :total => :total(sheet.cells)
+  }
+}
+
+fn compute(input: Input) -> Int {
+  match input {
+    :cell(value) => value
+    :total(cells) => cells.sum()
+  }
+}
+
+fn time(name: Str, count: Int, run: fn(Int)) {
+  started = Clock.monotonic()
+  for at in 0..count { run(at) }
+  Console.print(
+    "{name}: {((Clock.monotonic() - started).micros() * 1000 / count).with_commas()} ns each"
+  )
+}
+
+fn main() {
+  selectors: Selectors<Sheet, Query, Int, Input> = memoised(input_of, compute, are_equal)
+  var store =
+    Store<Sheet, Action, Query, Int, Input>.new(Sheet { cells: List.filled(cell_count, 0) })
+  time("dispatch", cell_count, at => _ = store.dispatch(:bump(at), reduce, selectors))
+  time("dispatch, and trim to a million", 2 * cell_count, at => {
+    _ = store.dispatch(:bump(at % cell_count), reduce, selectors)
+    store.trim_log(1_000_000, reduce)
+  })
+
+  time("replay a million", 1, _ => {
+    if replay(store.checkpoint(), store.log(), reduce) != store.state() {
+      panic("the replay differs")
+    }
+  })
+
+  var subscriptions = List<replay_store.Subscription>()
+  time(
+    "subscribe",
+    subscriber_count,
+    at => subscriptions.push(store.subscribe(:cell(at), selectors)),
+  )
+  time("dispatch to 100,000 selectors", 100, at => _ = store.dispatch(:bump(at), reduce, selectors))
+  time("unsubscribe", subscriber_count, at => _ = store.unsubscribe(subscriptions[at]))
+  time("trim the cache", 1, _ => store.trim_cache())
+
+  for _ in 0..subscriber_count { _ = store.subscribe(:total, selectors) }
+  time(
+    "dispatch to 100,000 who share a large input",
+    100,
+    at => _ = store.dispatch(:move_to(at), reduce, selectors),
+  )
+  time(
+    "the same, and all are notified",
+    100,
+    at => _ = store.dispatch(:bump(at), reduce, selectors),
+  )
+}
