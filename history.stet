@@ -1,7 +1,7 @@
 // The current state, and the log of actions that reproduces it. They're kept in a module of their
 // own so that nothing can change one without the other.
 
-import ./replay_store { Step, replay }
+import ./replay_store { Step, replay, replayed }
 
 pub type History<State: Owned + Copy, Action: Owned> {
   pub readonly state: State,
@@ -38,10 +38,28 @@ pub fn History.trim<State, Action, Effect: Owned>(
 ) {
   first_kept = @actions.size - keep
   if first_kept <= @trimmed { return }
+  proof replays_in_two_parts(@checkpoint, @log(), first_kept - @trimmed, reduce)
   @checkpoint = replay(@checkpoint, @actions[@trimmed..first_kept], reduce)
   @trimmed = first_kept
   if first_kept >= keep {
     @trimmed = 0
     @actions.remove_range(0, first_kept)
+  }
+}
+
+proof fn replays_in_two_parts<State: Owned + Copy, Action, Effect: Owned>(
+  start: State,
+  actions: [Action],
+  at: Int,
+  reduce: pure fn(take State, Action) -> Step<State, Effect> uses nothing,
+) {
+  require 0 <= at <= actions.size
+  claim identical(
+    replayed(start, actions, reduce),
+    replayed(replayed(start, actions[..at], reduce), actions[at..], reduce),
+  )
+
+  if at < actions.size {
+    replays_in_two_parts(start, actions[..actions.size - 1], at, reduce)
   }
 }

@@ -14,6 +14,11 @@ pub fn Step.then<State: Owned, Effect: Owned, Action>(
   action: Action,
   reduce: pure fn(take State, Action) -> Step<State, Effect> uses nothing,
 ) -> Step<State, Effect> {
+  spec second = reduce(old @state, action)
+
+  claim identical(result.state, second.state)
+  claim identical(result.effects, old @effects + second.effects)
+
   var effects = take @effects
   next = reduce(take @state, action)
   effects.append(take next.effects)
@@ -29,6 +34,9 @@ pub fn scope<Child: Owned + Copy, ChildAction, ChildEffect: Owned, Effect: Owned
   reduce: pure fn(take Child, ChildAction) -> Step<Child, ChildEffect> uses nothing,
   wrap_effect: pure fn(ChildEffect) -> Effect uses nothing,
 ) -> List<Effect> {
+  claim identical(part, reduce(old part, action).state)
+  claim identical(result, reduce(old part, action).effects.map(wrap_effect))
+
   Step { state, effects } = reduce(part, action)
   part = state
   effects.map(wrap_effect)
@@ -36,12 +44,29 @@ pub fn scope<Child: Owned + Copy, ChildAction, ChildEffect: Owned, Effect: Owned
 
 // Returns the state that the actions lead to. Their effects were issued when they were dispatched,
 // so they're dropped here.
-pub fn replay<State: Owned, Action, Effect: Owned>(
+pub fn replay<State: Owned + Copy, Action, Effect: Owned>(
   take start: State,
   actions: [Action],
   reduce: pure fn(take State, Action) -> Step<State, Effect> uses nothing,
 ) -> State {
+  claim identical(result, replayed(old start, actions, reduce))
+
   var state = start
-  for action in actions { state = reduce(state, action).state }
+  for done, action in actions {
+    invariant identical(state, replayed(old start, actions[..done], reduce))
+
+    state = reduce(state, action).state
+  }
+
   state
+}
+
+// What claims mean by a replay: each action is reduced once, in order.
+pub spec fn replayed<State: Owned + Copy, Action, Effect: Owned>(
+  start: State,
+  actions: [Action],
+  reduce: pure fn(take State, Action) -> Step<State, Effect> uses nothing,
+) -> State {
+  if actions.size == 0 { return start }
+  reduce(replayed(start, actions[..actions.size - 1], reduce), actions[actions.size - 1]).state
 }

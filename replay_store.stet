@@ -38,6 +38,9 @@ pub data Outcome<Effect, Selector, Value> {
 }
 
 pub fn Store.new(take state: State) -> Store<State, Action, Selector, Value, Input> {
+  claim identical(result.state(), old state) and identical(result.checkpoint(), old state)
+  claim result.log().size == 0
+
   Store { history: History.new(state), cache: Cache.new(), subscribers: Subscribers.new() }
 }
 
@@ -56,6 +59,13 @@ pub fn Store.dispatch<State, Action, Selector, Value, Input, Effect: Owned>(
   reduce: pure fn(take State, Action) -> Step<State, Effect> uses nothing,
   selectors: Selectors<State, Selector, Value, Input>,
 ) -> Outcome<Effect, Selector, Value> {
+  spec step = reduce((old self).state(), old action)
+
+  claim identical(@state(), step.state) and identical(result.effects, step.effects)
+  claim identical(@log(), (old self).log() + [old action])
+  claim identical(@checkpoint(), (old self).checkpoint())
+  claim if (old self).replays(reduce) { @replays(reduce) }
+
   effects = @history.apply(action, reduce)
   @cache.note_change()
   @cache.switch_to(selectors)
@@ -75,6 +85,17 @@ pub fn Store.dispatch_through<State, Action, Selector, Value, Input, Effect: Own
   reduce: pure fn(take State, Action) -> Step<State, Effect> uses nothing,
   selectors: Selectors<State, Selector, Value, Input>,
 ) -> Outcome<Effect, Selector, Value>? {
+  claim if (old self).replays(reduce) { @replays(reduce) }
+  claim if result is none { identical(self, old self) }
+  claim if middleware((old self).state(), old action) is some(chosen) {
+    result is some(outcome)
+      and identical(@log(), (old self).log() + [chosen])
+      and identical(@state(), reduce((old self).state(), chosen).state)
+      and identical(outcome.effects, reduce((old self).state(), chosen).effects)
+  } else {
+    result is none
+  }
+
   passed = try middleware(@history.state, action)
   @dispatch(passed, reduce, selectors)
 }
@@ -118,9 +139,21 @@ pub fn Store.trim_log<State, Action, Selector, Value, Input, Effect: Owned>(
   keep: Size,
   reduce: pure fn(take State, Action) -> Step<State, Effect> uses nothing,
 ) {
+  claim identical(@state(), (old self).state())
+  claim identical(@log(), (old self).log().last_items(keep))
+  claim if (old self).replays(reduce) { @replays(reduce) }
+
   @history.trim(keep, reduce)
 }
 
 // Frees the cached answers of selectors that have no subscriber. The cache keeps one answer for
 // each selector that has been asked, so call this now and then if they take ever new arguments.
 pub fn Store.trim_cache(edit self) { @cache.keep_only(@subscribers.selectors()) }
+
+// Whether replaying the log from the checkpoint gives exactly the current state.
+pub spec fn Store.replays<State, Action, Selector, Value, Input, Effect: Owned>(
+  self,
+  reduce: pure fn(take State, Action) -> Step<State, Effect> uses nothing,
+) -> Bool {
+  identical(@state(), replayed(@checkpoint(), @log(), reduce))
+}
