@@ -4,7 +4,7 @@ import ./replay_store { Selectors }
 
 // The latest answer to each selector that has been asked.
 pub type Cache<State, Selector: Key + Owned + Copy, Value: Owned, Input: Owned> {
-  filled_by: Selectors<State, Selector, Value, Input>? = none,
+  pub readonly filled_by: Selectors<State, Selector, Value, Input>? = none,
   entries: Map<Selector, Entry<Value, Input>> = Map(),
   // Counts the changes to the state, so that an input is picked and compared once for each change,
   // however many callers ask for that selector.
@@ -33,6 +33,13 @@ pub fn Cache.refresh(
   selector: Selector,
   selectors: Selectors<State, Selector, Value, Input>,
 ) {
+  claim identical(@filled_by, old @filled_by)
+  claim if (old self).is_sound(state)
+      and identical(@filled_by, some(selectors))
+      and selectors.is_exact() {
+    @is_sound(state) and @holds(selector, selectors.fresh(state, selector))
+  }
+
   if @entries.get(selector)?.checked_at == @revision { return }
   input = selectors.input_of(state, selector)
   if edit @entries.get(selector) is some(entry) and selectors.is_same_input(entry.input, input) {
@@ -53,4 +60,18 @@ pub fn Cache.answer(self, selector: Selector) -> read Value {
 
 pub fn Cache.keep_only(edit self, selectors: Set<Selector>) {
   @entries.retain((selector, _) => selectors.has(selector))
+}
+
+// Each answer is the one for its input, and is fresh if it's been checked since the last change.
+pub spec fn Cache.is_sound(self, state: State) -> Bool {
+  every selector, entry in @entries {
+    @filled_by is some(selectors)
+      and identical(entry.value, selectors.compute(entry.input))
+      and entry.checked_at <= @revision
+      and (entry.checked_at < @revision or identical(entry.value, selectors.fresh(state, selector)))
+  }
+}
+
+spec fn Cache.holds(self, selector: Selector, value: Value) -> Bool {
+  @entries.get(selector) is some(entry) and identical(entry.value, value)
 }

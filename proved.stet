@@ -4,7 +4,7 @@
 // look their answers up in tables, and each law is proved for every table. A run calls a function
 // on finitely many arguments, so some table stands for any pure function that a user might write.
 
-import ./replay_store { Selectors, Step, Store, Subscription, replay, scope }
+import ./replay_store { Selectors, Step, Store, Subscription, memoised, plain, replay, scope }
 
 pub type Table<Answer> = List<((Int, Int), Answer)>
 pub type AnyStore = Store<Int, Int, Int, Int, Int>
@@ -18,6 +18,26 @@ fn reduce_by(steps: Table<Step<Int, Int>>, state: Int, action: Int) -> Step<Int,
   look_up(steps, state, action) else Step { state }
 }
 
+fn int_by(rows: Table<Int>, a: Int, b: Int) -> Int { look_up(rows, a, b) else 0 }
+fn bool_by(rows: Table<Bool>, a: Int, b: Int) -> Bool { look_up(rows, a, b) else false }
+
+// These two make the selectors that the laws below are proved for.
+pub fn any_plain(answers: Table<Int>, equality: Table<Bool>) -> AnySelectors {
+  claim result.is_exact()
+
+  plain(int_by(answers, _, _), bool_by(equality, _, _))
+}
+
+pub fn any_memoised(
+  inputs: Table<Int>,
+  answers: Table<Int>,
+  equality: Table<Bool>,
+) -> AnySelectors {
+  claim result.is_exact()
+
+  memoised(int_by(inputs, _, _), int_by(answers, _, 0), bool_by(equality, _, _))
+}
+
 pub type Call =
   | dispatch(Int)
   | dispatch_through(Int, Table<Int>)
@@ -27,6 +47,10 @@ pub type Call =
   | trim_log(Size)
   | trim_cache
 
+spec fn are_exact(calls: [(Call, AnySelectors)]) -> Bool {
+  every call in calls { call.1.is_exact() }
+}
+
 // Makes any series of calls on a new store. They share a reducer, but each may be passed different
 // selectors and middleware.
 fn after_calls(
@@ -35,10 +59,12 @@ fn after_calls(
   reduce: pure fn(take Int, Int) -> Step<Int, Int> uses nothing,
 ) -> AnyStore {
   claim result.replays(reduce)
+  claim if are_exact(calls) { result.is_sound() }
 
   var store = AnyStore.new(start)
   for (call, selectors) in calls {
     invariant store.replays(reduce)
+    invariant if are_exact(calls) { store.is_sound() }
 
     match call {
       :dispatch(action) => _ = store.dispatch(action, reduce, selectors)
@@ -81,6 +107,20 @@ pub fn the_log_always_replays(
   claim result
 
   replay_matches(start, calls, (take state, action) => reduce_by(steps, state, action))
+}
+
+// Whatever calls have been made, a selector's answer is the one that's computed with no cache.
+pub fn answers_are_fresh(
+  start: Int,
+  calls: [(Call, AnySelectors)],
+  steps: Table<Step<Int, Int>>,
+  selector: Int,
+  selectors: AnySelectors,
+) -> Bool {
+  claim if are_exact(calls) and selectors.is_exact() { result }
+
+  var store = after_calls(start, calls, (take state, action) => reduce_by(steps, state, action))
+  store.select(selector, selectors) == selectors.fresh(store.state(), selector)
 }
 
 // A child that's scoped to one of its parent's parts changes that part, and no other.

@@ -39,7 +39,7 @@ pub data Outcome<Effect, Selector, Value> {
 
 pub fn Store.new(take state: State) -> Store<State, Action, Selector, Value, Input> {
   claim identical(result.state(), old state) and identical(result.checkpoint(), old state)
-  claim result.log().size == 0
+  claim result.log().size == 0 and result.is_sound()
 
   Store { history: History.new(state), cache: Cache.new(), subscribers: Subscribers.new() }
 }
@@ -65,6 +65,7 @@ pub fn Store.dispatch<State, Action, Selector, Value, Input, Effect: Owned>(
   claim identical(@log(), (old self).log() + [old action])
   claim identical(@checkpoint(), (old self).checkpoint())
   claim if (old self).replays(reduce) { @replays(reduce) }
+  claim if (old self).is_sound() and selectors.is_exact() { @is_sound() }
 
   effects = @history.apply(action, reduce)
   @cache.note_change()
@@ -107,6 +108,10 @@ pub fn Store.select(
   selector: Selector,
   selectors: Selectors<State, Selector, Value, Input>,
 ) -> Value {
+  claim if (old self).is_sound() and selectors.is_exact() {
+    @is_sound() and identical(result, selectors.fresh(@state(), selector))
+  }
+
   @cache.switch_to(selectors)
   @cache.refresh(@history.state, selector, selectors)
   @cache.answer(selector)
@@ -157,3 +162,7 @@ pub spec fn Store.replays<State, Action, Selector, Value, Input, Effect: Owned>(
 ) -> Bool {
   identical(@state(), replayed(@checkpoint(), @log(), reduce))
 }
+
+// Whether the cache holds nothing stale. That's true of a new store, and every call keeps it true
+// as long as its selectors are exact.
+pub spec fn Store.is_sound(self) -> Bool { @cache.is_sound(@state()) }

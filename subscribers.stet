@@ -37,8 +37,18 @@ pub fn Subscribers.notify<Selector, Value, State, Input: Owned>(
   edit cache: Cache<State, Selector, Value, Input>,
   selectors: Selectors<State, Selector, Value, Input>,
 ) -> List<Notification<Selector, Value>> {
+  spec can_trust_cache = (old cache).is_sound(state)
+    and identical((old cache).filled_by, some(selectors))
+    and selectors.is_exact()
+
+  claim if can_trust_cache { cache.is_sound(state) }
+
   var due = List<Notification<Selector, Value>>()
   for id, edit watch in @watches {
+    invariant if can_trust_cache {
+      cache.is_sound(state) and identical(cache.filled_by, some(selectors))
+    }
+
     cache.refresh(state, watch.selector, selectors)
     value = cache.answer(watch.selector)
 
