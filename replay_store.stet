@@ -5,11 +5,13 @@
 
 pub module
 
+must only panic explicitly
+
 part reducers, selectors
 
 import ./cache { Cache }
 import ./history { History }
-import ./subscribers { Subscribers }
+import ./subscribers { Subscribers, Watch, are_in_order, is_due, is_served }
 
 // A Selector names something to read from the state, a Value is its answer, and an Input is what a
 // memoised selector computes that from. Each is usually a variant.
@@ -40,6 +42,7 @@ pub data Outcome<Effect, Selector, Value> {
 pub fn Store.new(take state: State) -> Store<State, Action, Selector, Value, Input> {
   claim identical(result.state(), old state) and identical(result.checkpoint(), old state)
   claim result.log().size == 0 and result.is_sound()
+  claim result.subscribers.watches.size == 0
 
   Store { history: History.new(state), cache: Cache.new(), subscribers: Subscribers.new() }
 }
@@ -60,12 +63,21 @@ pub fn Store.dispatch<State, Action, Selector, Value, Input, Effect: Owned>(
   selectors: Selectors<State, Selector, Value, Input>,
 ) -> Outcome<Effect, Selector, Value> {
   spec step = reduce((old self).state(), old action)
+  spec watches = old @subscribers.watches
 
   claim identical(@state(), step.state) and identical(result.effects, step.effects)
   claim identical(@log(), (old self).log() + [old action])
   claim identical(@checkpoint(), (old self).checkpoint())
   claim if (old self).replays(reduce) { @replays(reduce) }
-  claim if (old self).is_sound() and selectors.is_exact() { @is_sound() }
+  claim if (old self).is_sound() and selectors.is_exact() {
+    @is_sound()
+      and are_in_order(result.notifications)
+      and (every id: Int { @subscribers.watches.has(id) == watches.has(id) })
+      and (every id, before in watches {
+        is_served(id, before, @subscribers.watches[id], result.notifications, @state(), selectors)
+      })
+      and every due in result.notifications { is_due(due, watches, @state(), selectors) }
+  }
 
   effects = @history.apply(action, reduce)
   @cache.note_change()
@@ -86,6 +98,8 @@ pub fn Store.dispatch_through<State, Action, Selector, Value, Input, Effect: Own
   reduce: pure fn(take State, Action) -> Step<State, Effect> uses nothing,
   selectors: Selectors<State, Selector, Value, Input>,
 ) -> Outcome<Effect, Selector, Value>? {
+  spec watches = old @subscribers.watches
+
   claim if (old self).replays(reduce) { @replays(reduce) }
   claim if result is none { identical(self, old self) }
   claim if middleware((old self).state(), old action) is some(chosen) {
@@ -95,6 +109,16 @@ pub fn Store.dispatch_through<State, Action, Selector, Value, Input, Effect: Own
       and identical(outcome.effects, reduce((old self).state(), chosen).effects)
   } else {
     result is none
+  }
+
+  claim if result is some(outcome) and (old self).is_sound() and selectors.is_exact() {
+    @is_sound()
+      and are_in_order(outcome.notifications)
+      and (every id: Int { @subscribers.watches.has(id) == watches.has(id) })
+      and (every id, before in watches {
+        is_served(id, before, @subscribers.watches[id], outcome.notifications, @state(), selectors)
+      })
+      and every due in outcome.notifications { is_due(due, watches, @state(), selectors) }
   }
 
   passed = try middleware(@history.state, action)
@@ -108,6 +132,7 @@ pub fn Store.select(
   selector: Selector,
   selectors: Selectors<State, Selector, Value, Input>,
 ) -> Value {
+  claim identical(self, Store { ..old self, cache: @cache })
   claim if (old self).is_sound() and selectors.is_exact() {
     @is_sound() and identical(result, selectors.fresh(@state(), selector))
   }
@@ -124,12 +149,31 @@ pub fn Store.subscribe(
   take selector: Selector,
   selectors: Selectors<State, Selector, Value, Input>,
 ) -> Subscription {
+  claim identical(@history, old @history)
+  claim (old self).watch(result) is none
+  claim every other: Subscription {
+    other == result or identical(@watch(other), (old self).watch(other))
+  }
+
+  claim if (old self).is_sound() and selectors.is_exact() {
+    @is_sound()
+      and @watch(result) is some(watch)
+      and identical(watch.selector, old selector)
+      and identical(watch.heard, selectors.fresh(@state(), old selector))
+  }
+
   current = @select(selector, selectors)
   @subscribers.add(selector, current)
 }
 
 // Ends a subscription. Returns false if it had already ended.
 pub fn Store.unsubscribe(edit self, subscription: Subscription) -> Bool {
+  claim identical(self, Store { ..old self, subscribers: @subscribers })
+  claim result == ((old self).watch(subscription) is not none) and @watch(subscription) is none
+  claim every other: Subscription {
+    other == subscription or identical(@watch(other), (old self).watch(other))
+  }
+
   @subscribers.remove(subscription)
 }
 
@@ -144,6 +188,7 @@ pub fn Store.trim_log<State, Action, Selector, Value, Input, Effect: Owned>(
   keep: Size,
   reduce: pure fn(take State, Action) -> Step<State, Effect> uses nothing,
 ) {
+  claim identical(self, Store { ..old self, history: @history })
   claim identical(@state(), (old self).state())
   claim identical(@log(), (old self).log().last_items(keep))
   claim if (old self).replays(reduce) { @replays(reduce) }
@@ -153,7 +198,12 @@ pub fn Store.trim_log<State, Action, Selector, Value, Input, Effect: Owned>(
 
 // Frees the cached answers of selectors that have no subscriber. The cache keeps one answer for
 // each selector that has been asked, so call this now and then if they take ever new arguments.
-pub fn Store.trim_cache(edit self) { @cache.keep_only(@subscribers.selectors()) }
+pub fn Store.trim_cache(edit self) {
+  claim identical(self, Store { ..old self, cache: @cache })
+  claim if (old self).is_sound() { @is_sound() }
+
+  @cache.keep_only(@subscribers.selectors())
+}
 
 // Whether replaying the log from the checkpoint gives exactly the current state.
 pub spec fn Store.replays<State, Action, Selector, Value, Input, Effect: Owned>(
@@ -166,3 +216,8 @@ pub spec fn Store.replays<State, Action, Selector, Value, Input, Effect: Owned>(
 // Whether the cache holds nothing stale. That's true of a new store, and every call keeps it true
 // as long as its selectors are exact.
 pub spec fn Store.is_sound(self) -> Bool { @cache.is_sound(@state()) }
+
+// What a subscription selects and last heard, or none if it has ended.
+spec fn Store.watch(self, subscription: Subscription) -> Watch<Selector, Value>? {
+  @subscribers.watches.get(subscription.id)
+}

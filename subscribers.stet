@@ -4,11 +4,12 @@ import ./cache { Cache }
 import ./replay_store { Notification, Selectors, Subscription }
 
 pub type Subscribers<Selector: Key + Owned + Copy, Value: Owned + Copy> {
-  watches: Map<Int, Watch<Selector, Value>> = Map(),
-  next_id: Int = 0,
+  pub readonly watches: Map<Int, Watch<Selector, Value>> = Map(),
+  pub readonly next_id: Int = 0,
 }
+  claim every id, _ in @watches { id < @next_id }
 
-type Watch<Selector, Value> { selector: Selector, heard: Value }
+pub data Watch<Selector, Value> { selector: Selector, heard: Value }
 
 pub fn Subscribers.new() -> Subscribers<Selector, Value> { Subscribers {} }
 
@@ -41,12 +42,35 @@ pub fn Subscribers.notify<Selector, Value, State, Input: Owned>(
     and identical((old cache).filled_by, some(selectors))
     and selectors.is_exact()
 
-  claim if can_trust_cache { cache.is_sound(state) }
+  claim @next_id == old @next_id and every id: Int { @watches.has(id) == (old @watches).has(id) }
+  claim are_in_order(result)
+  claim if can_trust_cache {
+    cache.is_sound(state)
+      and (every id, before in old @watches {
+        is_served(id, before, @watches[id], result, state, selectors)
+      })
+      and every notification in result { is_due(notification, old @watches, state, selectors) }
+  }
 
   var due = List<Notification<Selector, Value>>()
   for id, edit watch in @watches {
     invariant if can_trust_cache {
       cache.is_sound(state) and identical(cache.filled_by, some(selectors))
+    }
+
+    invariant every other in due { not _rest.has(other.subscription.id) }
+    invariant every a in 0..due.size {
+      every b in 0..a { due[a].subscription.id != due[b].subscription.id }
+    }
+
+    invariant if can_trust_cache {
+      every other in due { is_due(other, old @watches, state, selectors) }
+    }
+
+    invariant if can_trust_cache {
+      every other, before in old @watches {
+        _rest.has(other) or is_served(other, before, @watches[other], due, state, selectors)
+      }
     }
 
     cache.refresh(state, watch.selector, selectors)
@@ -66,4 +90,42 @@ pub fn Subscribers.notify<Selector, Value, State, Input: Owned>(
   // A removal from the map moves its last entry into the gap.
   due.sort_by_int(notification => notification.subscription.id)
   due
+}
+
+// If a subscriber's part differs from what it last heard, it's notified and has now heard the new
+// value. Otherwise it's left as it was.
+pub spec fn is_served<State, Selector: Owned + Copy, Value: Owned + Copy, Input>(
+  id: Int,
+  before: Watch<Selector, Value>,
+  after: Watch<Selector, Value>,
+  notifications: [Notification<Selector, Value>],
+  state: State,
+  selectors: Selectors<State, Selector, Value, Input>,
+) -> Bool {
+  value = selectors.fresh(state, before.selector)
+  if selectors.is_same(before.heard, value) { return identical(after, before) }
+  identical(after.selector, before.selector)
+    and identical(after.heard, value)
+    and any notification in notifications { notification.subscription.id == id }
+}
+
+// A notification is for a current subscriber whose part differs, and says how.
+pub spec fn is_due<State, Selector: Owned + Copy, Value: Owned + Copy, Input>(
+  notification: Notification<Selector, Value>,
+  watches: Map<Int, Watch<Selector, Value>>,
+  state: State,
+  selectors: Selectors<State, Selector, Value, Input>,
+) -> Bool {
+  watches.get(notification.subscription.id) is some(watch)
+    and identical(notification.selector, watch.selector)
+    and identical(notification.previous, watch.heard)
+    and identical(notification.value, selectors.fresh(state, watch.selector))
+    and not selectors.is_same(notification.previous, notification.value)
+}
+
+// No subscriber is notified twice, and earlier subscribers come first.
+pub spec fn are_in_order<Selector, Value>(notifications: [Notification<Selector, Value>]) -> Bool {
+  every at in 1..notifications.size {
+    notifications[at - 1].subscription.id < notifications[at].subscription.id
+  }
 }
