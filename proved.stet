@@ -63,6 +63,7 @@ fn after_calls(
 
   var store = AnyStore.new(start)
   for (call, selectors) in calls {
+    // Every kind of call keeps both rules.
     invariant store.replays(reduce)
     invariant if are_exact(calls) { store.is_sound() }
 

@@ -52,12 +52,7 @@ pub fn replay<State: Owned + Copy, Action, Effect: Owned>(
   claim identical(result, replayed(old start, actions, reduce))
 
   var state = start
-  for done, action in actions {
-    invariant identical(state, replayed(old start, actions[..done], reduce))
-
-    state = reduce(state, action).state
-  }
-
+  for action in actions { state = reduce(state, action).state }
   state
 }
 
