@@ -21,9 +21,16 @@ fn reduce_by(steps: Table<Step<Int, Int>>, state: Int, action: Int) -> Step<Int,
 fn int_by(rows: Table<Int>, a: Int, b: Int) -> Int { look_up(rows, a, b) else 0 }
 fn bool_by(rows: Table<Bool>, a: Int, b: Int) -> Bool { look_up(rows, a, b) else false }
 
-// These two make the selectors that the laws below are proved for.
+// These two make the selectors that the laws below are proved for. The laws speak of `fresh` and
+// `is_same`, so each claims that those are the user's own functions.
 pub fn any_plain(answers: Table<Int>, equality: Table<Bool>) -> AnySelectors {
   claim result.is_exact()
+  claim every a: Int {
+    every b: Int {
+      result.fresh(a, b) == int_by(answers, a, b)
+        and result.is_same(a, b) == bool_by(equality, a, b)
+    }
+  }
 
   plain(int_by(answers, _, _), bool_by(equality, _, _))
 }
@@ -34,6 +41,12 @@ pub fn any_memoised(
   equality: Table<Bool>,
 ) -> AnySelectors {
   claim result.is_exact()
+  claim every a: Int {
+    every b: Int {
+      result.fresh(a, b) == int_by(answers, int_by(inputs, a, b), 0)
+        and result.is_same(a, b) == bool_by(equality, a, b)
+    }
+  }
 
   memoised(int_by(inputs, _, _), int_by(answers, _, 0), bool_by(equality, _, _))
 }
