@@ -23,3 +23,7 @@
 - An action that reaches the reducer is logged even if it changes nothing.
 - Subscribing gives no notification. Each later dispatch gives a subscription at most one, and they
   come in the order that the subscriptions were made.
+- Unsubscribing doesn't take back a notification that a dispatch has already returned.
+- The equality is asked after every dispatch, even if the state didn't change. So a value that isn't
+  equal to itself, such as a NaN under `are_equal`, is reported every time.
+- A subscription belongs to the store that made it. In another store its id may name someone else's.
