@@ -4,7 +4,9 @@
 // look their answers up in tables, and each law is proved for every table. A run calls a function
 // on finitely many arguments, so some table stands for any pure function that a user might write.
 
-import ./replay_store { Selectors, Step, Store, Subscription, memoised, plain, replay, scope }
+import ./replay_store {
+  Selectors, Step, Store, Subscription, memoised, memoised_by, plain, replay, scope,
+}
 
 pub type Table<Answer> = List<((Int, Int), Answer)>
 pub type AnyStore = Store<Int, Int, Int, Int, Int>
@@ -21,7 +23,7 @@ fn reduce_by(steps: Table<Step<Int, Int>>, state: Int, action: Int) -> Step<Int,
 fn int_by(rows: Table<Int>, a: Int, b: Int) -> Int { look_up(rows, a, b) else 0 }
 fn bool_by(rows: Table<Bool>, a: Int, b: Int) -> Bool { look_up(rows, a, b) else false }
 
-// These two make the selectors that the laws below are proved for. The laws speak of `fresh` and
+// These three make the selectors that the laws below are proved for. The laws speak of `fresh` and
 // `is_same`, so each claims that those are the user's own functions.
 pub fn any_plain(answers: Table<Int>, equality: Table<Bool>) -> AnySelectors {
   claim result.is_exact()
@@ -45,10 +47,42 @@ pub fn any_memoised(
     every b: Int {
       result.fresh(a, b) == int_by(answers, int_by(inputs, a, b), 0)
         and result.is_same(a, b) == bool_by(equality, a, b)
+        and result.is_same_input(a, b) == (a == b)
     }
   }
 
   memoised(int_by(inputs, _, _), int_by(answers, _, 0), bool_by(equality, _, _))
+}
+
+pub fn any_memoised_by(
+  inputs: Table<Int>,
+  input_test: Table<Bool>,
+  answers: Table<Int>,
+  equality: Table<Bool>,
+) -> AnySelectors {
+  claim if hides_no_change(input_test, answers) { result.is_exact() }
+  claim every a: Int {
+    every b: Int {
+      result.fresh(a, b) == int_by(answers, int_by(inputs, a, b), 0)
+        and result.is_same(a, b) == bool_by(equality, a, b)
+        and result.is_same_input(a, b) == bool_by(input_test, a, b)
+    }
+  }
+
+  memoised_by(
+    int_by(inputs, _, _),
+    bool_by(input_test, _, _),
+    int_by(answers, _, 0),
+    bool_by(equality, _, _),
+  )
+}
+
+spec fn hides_no_change(input_test: Table<Bool>, answers: Table<Int>) -> Bool {
+  every a: Int {
+    every b: Int {
+      if bool_by(input_test, a, b) { int_by(answers, a, 0) == int_by(answers, b, 0) }
+    }
+  }
 }
 
 pub type Call =

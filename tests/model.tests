@@ -1,13 +1,14 @@
 // Compares the store with a model that's written from the spec. The model has no cache and no
 // checkpoint: it keeps every action and state, and answers each query straight from the state.
 
-import replay_store { Notification, Subscription, memoised, replay }
+import replay_store { Notification, Subscription, are_equal, memoised, memoised_by, replay }
 import ./till { Action, Effect, Query, Till, TillStore, Value, compute, input_of, reduce }
 
 type Few = Int where 0 <= it < 6
 
-// Some calls pass other selectors than the last one did, with a fee or a looser equality.
-data Rules { has_fee: Bool, is_loose: Bool }
+// Some calls pass other selectors than the last one did, with a fee, a looser equality or their own
+// test of an input.
+data Rules { has_fee: Bool, is_loose: Bool, has_input_test: Bool }
 
 type Call =
   | dispatch(Action)
@@ -30,7 +31,7 @@ data Model {
   actions: List<Action> = [],
   trimmed: Int = 0,
   listeners: List<Listener> = [],
-  rules: Rules = Rules { has_fee: false, is_loose: false },
+  rules: Rules = Rules { has_fee: false, is_loose: false, has_input_test: false },
 }
 
 fn Model.state(self) -> read Till { @states[@states.size - 1] }
@@ -72,7 +73,13 @@ fn middleware(state: Till, take action: Action) -> Action? {
 
 fn call_both(edit store: TillStore, edit model: Model, call: Call) {
   fee = if model.rules.has_fee { 7 } else { 0 }
-  selectors = memoised(input_of, compute(_, fee), is_same(_, _, model.rules.is_loose))
+  equality = is_same(_, _, model.rules.is_loose)
+  selectors = if model.rules.has_input_test {
+    memoised_by(input_of, are_equal, compute(_, fee), equality)
+  } else {
+    memoised(input_of, compute(_, fee), equality)
+  }
+
   match call {
     :dispatch(action) => {
       outcome = store.dispatch(action, reduce, selectors)

@@ -1,4 +1,4 @@
-import replay_store { Notification, Step, Store, Subscription, plain }
+import replay_store { Notification, Step, Store, Subscription, are_equal, memoised_by, plain }
 import ./till { Action, Till, TillStore, reduce, selectors }
 
 fn notified(edit store: TillStore, take action: Action) -> List<Subscription> {
@@ -42,9 +42,12 @@ fn set(take _degrees: F64, degrees: F64) -> Step<F64, ()> { Step { state: degree
 fn whole(degrees: F64, _selector: ()) -> F64 { degrees }
 fn is_close(a: F64, b: F64) -> Bool { (a - b).abs() < 0.5 }
 fn has_not_risen(heard: F64, current: F64) -> Bool { current <= heard }
+fn same_bits(a: F64, b: F64) -> Bool { a.bits() == b.bits() }
+fn as_is(degrees: F64) -> F64 { degrees }
 
+// The test that calls this runs once for each way of making selectors that can read a float.
 fn heard(readings: [F64], take is_same: fn(F64, F64) -> Bool) -> List<(F64, F64)> {
-  degrees = plain(whole, is_same)
+  degrees = each(plain(whole, is_same), memoised_by(whole, same_bits, as_is, is_same))
   var store = Store<F64, F64, (), F64, F64>.new(20.0)
   _ = store.subscribe((), degrees)
   readings.flat_map(reading => {
@@ -58,4 +61,9 @@ test "changes that are each within a tolerance are heard once they add up" {
 
 test "the equality is given what was heard, and then the current value" {
   expect heard([19.0, 22.0, 21.0, 23.0], has_not_risen) == [(20.0, 22.0), (22.0, 23.0)]
+}
+
+test "the equality is asked even if the state didn't change, so a NaN is reported every time" {
+  nan = 0.0 / 0.0
+  expect heard([20.0, nan, nan, nan], are_equal).size == 3
 }
