@@ -30,6 +30,9 @@ pub fn memoised<State, Selector, Value: Owned, Input: Key>(
 
 // The same for an input of any type. Answers are fresh only if `compute` gives the same value for
 // any two inputs that `is_same_input` accepts, and that's for the caller to make sure of.
+//
+// `is_same_input` is given the input that the cached answer was computed from, and then the current
+// one. An input that it accepts isn't kept, so changes too small to count can add up.
 pub fn memoised_by<State, Selector, Value: Owned, Input>(
   take input_of: fn(State, Selector) -> Input,
   take is_same_input: fn(Input, Input) -> Bool,

@@ -61,3 +61,27 @@ test "a float can be an input, given a test for when two are the same" {
   _ = store.dispatch(-0.0, set, inverses)
   expect store.select((), inverses) == -F64.infinity()
 }
+
+// Returns the answer after each reading. It's the reading itself, so it shows which input it's
+// from.
+fn answers(readings: [F64], take is_same_input: fn(F64, F64) -> Bool) -> List<F64> {
+  latest = memoised_by(whole, is_same_input, as_is, same_bits)
+  var store = Store<F64, F64, (), F64, F64>.new(20.0)
+  _ = store.select((), latest)
+  readings.map(reading => {
+    _ = store.dispatch(reading, set, latest)
+    store.select((), latest)
+  })
+}
+
+fn as_is(reading: F64) -> F64 { reading }
+fn has_not_risen(cached: F64, current: F64) -> Bool { current <= cached }
+fn is_close(cached: F64, current: F64) -> Bool { (cached - current).abs() < 0.5 }
+
+test "the input test is given the cached input, and then the current one" {
+  expect answers([19.0, 22.0, 21.0, 23.0], has_not_risen) == [20.0, 22.0, 22.0, 23.0]
+}
+
+test "changes that the input test lets by are computed once they add up" {
+  expect answers([20.25, 20.5, 20.75, 21.0], is_close) == [20.0, 20.5, 20.5, 21.0]
+}
