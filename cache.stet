@@ -40,6 +40,24 @@ pub fn Cache.refresh(
     @is_sound(state) and @holds(selector, selectors.fresh(state, selector))
   }
 
+  // Only the first refresh of a selector after each change does anything.
+  claim @is_checked(selector)
+  claim every other: Selector {
+    if (old self).is_checked(other) { @is_checked(other) }
+  }
+
+  claim if (old self).is_checked(selector) { identical(self, old self) }
+
+  // That one computes just if there's no answer yet, or its input has changed.
+  claim if not (old self).is_checked(selector) {
+    if (old @entries).get(selector) is some(cached)
+        and selectors.is_same_input(cached.input, selectors.input_of(state, selector)) {
+      @computations == old @computations and identical(@entries[selector].input, cached.input)
+    } else {
+      @computations == old @computations + 1
+    }
+  }
+
   if @entries.get(selector)?.checked_at == @revision { return }
   input = selectors.input_of(state, selector)
   if edit @entries.get(selector) is some(entry) and selectors.is_same_input(entry.input, input) {
@@ -70,6 +88,10 @@ pub spec fn Cache.is_sound(self, state: State) -> Bool {
       and entry.checked_at <= @revision
       and (entry.checked_at < @revision or identical(entry.value, selectors.fresh(state, selector)))
   }
+}
+
+spec fn Cache.is_checked(self, selector: Selector) -> Bool {
+  @entries.get(selector) is some(entry) and entry.checked_at == @revision
 }
 
 spec fn Cache.holds(self, selector: Selector, value: Value) -> Bool {
