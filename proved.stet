@@ -5,7 +5,7 @@
 // on finitely many arguments, so some table stands for any pure function that a user might write.
 
 import ./replay_store {
-  Selectors, Step, Store, Subscription, memoised, memoised_by, plain, replay, scope,
+  Outcome, Selectors, Step, Store, Subscription, memoised, memoised_by, plain, replay, scope,
 }
 
 pub type Table<Answer> = List<((Int, Int), Answer)>
@@ -98,6 +98,33 @@ spec fn are_exact(calls: [(Call, AnySelectors)]) -> Bool {
   every call in calls { call.1.is_exact() }
 }
 
+// Makes one call, and returns its outcome if it dispatched an action.
+fn make_call(
+  edit store: AnyStore,
+  call: Call,
+  selectors: AnySelectors,
+  reduce: pure fn(take Int, Int) -> Step<Int, Int> uses nothing,
+) -> Outcome<Int, Int, Int>? {
+  match call {
+    :dispatch(action) => return store.dispatch(action, reduce, selectors)
+    :dispatch_through(action, rewrites) => {
+      return store.dispatch_through(
+        action,
+        (state, take seen) => look_up(rewrites, state, seen),
+        reduce,
+        selectors,
+      )
+    }
+    :select(selector) => _ = store.select(selector, selectors)
+    :subscribe(selector) => _ = store.subscribe(selector, selectors)
+    :unsubscribe(subscription) => _ = store.unsubscribe(subscription)
+    :trim_log(keep) => store.trim_log(keep, reduce)
+    :trim_cache => store.trim_cache()
+  }
+
+  none
+}
+
 // Makes any series of calls on a new store. They share a reducer, but each may be passed different
 // selectors and middleware.
 fn after_calls(
@@ -114,22 +141,7 @@ fn after_calls(
     invariant store.replays(reduce)
     invariant if are_exact(calls) { store.is_sound() }
 
-    match call {
-      :dispatch(action) => _ = store.dispatch(action, reduce, selectors)
-      :dispatch_through(action, rewrites) => {
-        _ = store.dispatch_through(
-          action,
-          (state, take seen) => look_up(rewrites, state, seen),
-          reduce,
-          selectors,
-        )
-      }
-      :select(selector) => _ = store.select(selector, selectors)
-      :subscribe(selector) => _ = store.subscribe(selector, selectors)
-      :unsubscribe(subscription) => _ = store.unsubscribe(subscription)
-      :trim_log(keep) => store.trim_log(keep, reduce)
-      :trim_cache => store.trim_cache()
-    }
+    _ = make_call(edit store, call, selectors, reduce)
   }
 
   store
@@ -169,6 +181,46 @@ pub fn answers_are_fresh(
 
   var store = after_calls(start, calls, (take state, action) => reduce_by(steps, state, action))
   store.select(selector, selectors) == selectors.fresh(store.state(), selector)
+}
+
+// Someone subscribes to any store, and later unsubscribes. Whatever calls come between and after,
+// and whether or not their selectors are exact, no more notifications have that id.
+pub fn nothing_is_heard_after_unsubscribing(
+  edit store: AnyStore,
+  selector: Int,
+  first_selectors: AnySelectors,
+  between: [(Call, AnySelectors)],
+  later: [(Call, AnySelectors)],
+  steps: Table<Step<Int, Int>>,
+) -> Bool {
+  claim result
+
+  mine = store.subscribe(selector, first_selectors)
+  for (call, selectors) in between {
+    invariant store.has_issued(mine)
+
+    _ = make_call(
+      edit store,
+      call,
+      selectors,
+      (take state, action) => reduce_by(steps, state, action),
+    )
+  }
+
+  _ = store.unsubscribe(mine)
+  for (call, selectors) in later {
+    invariant store.has_ended(mine)
+
+    outcome = make_call(
+      edit store,
+      call,
+      selectors,
+      (take state, action) => reduce_by(steps, state, action),
+    ) else continue
+    if outcome.notifications.any(due => due.subscription == mine) { return false }
+  }
+
+  true
 }
 
 // A child that's scoped to one of its parent's parts changes that part, and no other.

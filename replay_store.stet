@@ -11,7 +11,7 @@ part reducers, selectors
 
 import ./cache { Cache }
 import ./history { History }
-import ./subscribers { Subscribers, Watch, are_in_order, is_due, is_served }
+import ./subscribers { Subscribers, Watch, are_for, are_in_order, is_due, is_served }
 
 // A Selector names something to read from the state, a Value is its answer, and an Input is what a
 // memoised selector computes that from. Each is usually a variant.
@@ -20,6 +20,13 @@ pub type Store<State: Owned + Copy, Action: Owned, Selector: Key + Owned + Copy,
   cache: Cache<State, Selector, Value, Input>,
   subscribers: Subscribers<Selector, Value>,
 }
+  // No call takes back an id, or revives a subscription.
+  claim every pub method {
+    every subscription: Subscription {
+      (if (old self).has_issued(subscription) { @has_issued(subscription) })
+        and if (old self).has_ended(subscription) { @has_ended(subscription) }
+    }
+  }
 
 // A store never gives out the same id twice. It means nothing to another store.
 pub data Subscription { id: Int }
@@ -69,10 +76,10 @@ pub fn Store.dispatch<State, Action, Selector, Value, Input, Effect: Owned>(
   claim identical(@log(), (old self).log() + [old action])
   claim identical(@checkpoint(), (old self).checkpoint())
   claim if (old self).replays(reduce) { @replays(reduce) }
+  claim are_in_order(result.notifications) and are_for(result.notifications, watches)
+  claim every id: Int { @subscribers.watches.has(id) == watches.has(id) }
   claim if (old self).is_sound() and selectors.is_exact() {
     @is_sound()
-      and are_in_order(result.notifications)
-      and (every id: Int { @subscribers.watches.has(id) == watches.has(id) })
       and (every id, before in watches {
         is_served(id, before, @subscribers.watches[id], result.notifications, @state(), selectors)
       })
@@ -111,10 +118,13 @@ pub fn Store.dispatch_through<State, Action, Selector, Value, Input, Effect: Own
     result is none
   }
 
+  claim if result is some(outcome) {
+    are_in_order(outcome.notifications) and are_for(outcome.notifications, watches)
+  }
+
+  claim every id: Int { @subscribers.watches.has(id) == watches.has(id) }
   claim if result is some(outcome) and (old self).is_sound() and selectors.is_exact() {
     @is_sound()
-      and are_in_order(outcome.notifications)
-      and (every id: Int { @subscribers.watches.has(id) == watches.has(id) })
       and (every id, before in watches {
         is_served(id, before, @subscribers.watches[id], outcome.notifications, @state(), selectors)
       })
@@ -151,6 +161,10 @@ pub fn Store.subscribe(
 ) -> Subscription {
   claim identical(@history, old @history)
   claim (old self).watch(result) is none
+  claim @has_issued(result) and every earlier: Subscription {
+    if (old self).has_issued(earlier) { earlier.id < result.id }
+  }
+
   claim every other: Subscription {
     other == result or identical(@watch(other), (old self).watch(other))
   }
@@ -216,6 +230,15 @@ pub spec fn Store.replays<State, Action, Selector, Value, Input, Effect: Owned>(
 // Whether the cache holds nothing stale. That's true of a new store, and every call keeps it true
 // as long as its selectors are exact.
 pub spec fn Store.is_sound(self) -> Bool { @cache.is_sound(@state()) }
+
+// Whether this store has given out that id, or a higher one.
+pub spec fn Store.has_issued(self, subscription: Subscription) -> Bool {
+  subscription.id < @subscribers.next_id
+}
+
+pub spec fn Store.has_ended(self, subscription: Subscription) -> Bool {
+  @has_issued(subscription) and @watch(subscription) is none
+}
 
 // What a subscription selects and last heard, or none if it has ended.
 spec fn Store.watch(self, subscription: Subscription) -> Watch<Selector, Value>? {

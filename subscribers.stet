@@ -43,7 +43,7 @@ pub fn Subscribers.notify<Selector, Value, State, Input: Owned>(
     and selectors.is_exact()
 
   claim @next_id == old @next_id and every id: Int { @watches.has(id) == (old @watches).has(id) }
-  claim are_in_order(result)
+  claim are_in_order(result) and are_for(result, old @watches)
   claim if can_trust_cache {
     cache.is_sound(state)
       and (every id, before in old @watches {
@@ -58,6 +58,7 @@ pub fn Subscribers.notify<Selector, Value, State, Input: Owned>(
       cache.is_sound(state) and identical(cache.filled_by, some(selectors))
     }
 
+    invariant are_for(due, old @watches)
     invariant every other in due { not _rest.has(other.subscription.id) }
     invariant every a in 0..due.size {
       every b in 0..a { due[a].subscription.id != due[b].subscription.id }
@@ -121,6 +122,14 @@ pub spec fn is_due<State, Selector: Owned + Copy, Value: Owned + Copy, Input>(
     and identical(notification.previous, watch.heard)
     and identical(notification.value, selectors.fresh(state, watch.selector))
     and not selectors.is_same(notification.previous, notification.value)
+}
+
+// Only current subscribers are notified.
+pub spec fn are_for<Selector, Value>(
+  notifications: [Notification<Selector, Value>],
+  watches: Map<Int, Watch<Selector, Value>>,
+) -> Bool {
+  every notification in notifications { watches.has(notification.subscription.id) }
 }
 
 // No subscriber is notified twice, and earlier subscribers come first.
