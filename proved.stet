@@ -5,7 +5,8 @@
 // on finitely many arguments, so some table stands for any pure function that a user might write.
 
 import ./replay_store {
-  Outcome, Selectors, Step, Store, Subscription, memoised, memoised_by, plain, replay, scope,
+  Outcome, Selectors, Step, Store, Subscription, memoised, memoised_by, plain, replay, replayed,
+  scope,
 }
 
 pub type Table<Answer> = List<((Int, Int), Answer)>
@@ -167,6 +168,49 @@ pub fn the_log_always_replays(
   claim result
 
   replay_matches(start, calls, (take state, action) => reduce_by(steps, state, action))
+}
+
+// The action that a call should give the reducer, if any.
+fn action_of(call: Call, state: Int) -> Int? {
+  match call {
+    :dispatch(action) => action
+    :dispatch_through(action, rewrites) => look_up(rewrites, state, action)
+    else => none
+  }
+}
+
+fn follows_its_actions(
+  start: Int,
+  calls: [(Call, AnySelectors)],
+  reduce: pure fn(take Int, Int) -> Step<Int, Int> uses nothing,
+) -> Bool {
+  claim result
+
+  var store = AnyStore.new(start), actions = List<Int>()
+  for (call, selectors) in calls {
+    invariant store.state() == replayed(start, actions, reduce)
+
+    action = action_of(call, store.state())
+    effects = action.map(reduced => reduce(store.state(), reduced).effects)
+    outcome = make_call(edit store, call, selectors, reduce)
+    if outcome.map(done => done.effects) != effects { return false }
+    if action is some(reduced) { actions.push(reduced) }
+  }
+
+  store.state() == replay(start, actions, reduce)
+}
+
+// Whatever calls have been made, the state is what all the actions that reached the reducer lead to
+// from the starting state, even those that have been trimmed. Each call returns the effects of its
+// own action, and no others.
+pub fn only_actions_change_the_state(
+  start: Int,
+  calls: [(Call, AnySelectors)],
+  steps: Table<Step<Int, Int>>,
+) -> Bool {
+  claim result
+
+  follows_its_actions(start, calls, (take state, action) => reduce_by(steps, state, action))
 }
 
 // Whatever calls have been made, a selector's answer is the one that's computed with no cache.

@@ -109,6 +109,7 @@ pub fn Store.dispatch_through<State, Action, Selector, Value, Input, Effect: Own
 
   claim if (old self).replays(reduce) { @replays(reduce) }
   claim if result is none { identical(self, old self) }
+  claim identical(@checkpoint(), (old self).checkpoint())
   claim if middleware((old self).state(), old action) is some(chosen) {
     result is some(outcome)
       and identical(@log(), (old self).log() + [chosen])
@@ -202,9 +203,12 @@ pub fn Store.trim_log<State, Action, Selector, Value, Input, Effect: Owned>(
   keep: Size,
   reduce: pure fn(take State, Action) -> Step<State, Effect> uses nothing,
 ) {
+  spec removed = (old self).log()[..max((old self).log().size - keep, 0)]
+
   claim identical(self, Store { ..old self, history: @history })
   claim identical(@state(), (old self).state())
   claim identical(@log(), (old self).log().last_items(keep))
+  claim identical(@checkpoint(), replayed((old self).checkpoint(), removed, reduce))
   claim if (old self).replays(reduce) { @replays(reduce) }
 
   @history.trim(keep, reduce)
