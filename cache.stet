@@ -90,6 +90,8 @@ pub spec fn Cache.is_sound(self, state: State) -> Bool {
   }
 }
 
+pub spec fn Cache.has_answer(self, selector: Selector) -> Bool { @entries.has(selector) }
+
 spec fn Cache.is_checked(self, selector: Selector) -> Bool {
   @entries.get(selector) is some(entry) and entry.checked_at == @revision
 }

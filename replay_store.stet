@@ -219,6 +219,10 @@ pub fn Store.trim_log<State, Action, Selector, Value, Input, Effect: Owned>(
 pub fn Store.trim_cache(edit self) {
   claim identical(self, Store { ..old self, cache: @cache })
   claim if (old self).is_sound() { @is_sound() }
+  claim every selector: Selector {
+    @cache.has_answer(selector)
+      == ((old @cache).has_answer(selector) and @subscribers.is_watched(selector))
+  }
 
   @cache.keep_only(@subscribers.selectors())
 }

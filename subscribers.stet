@@ -25,9 +25,15 @@ pub fn Subscribers.remove(edit self, subscription: Subscription) -> Bool {
 }
 
 pub fn Subscribers.selectors(self) -> Set<Selector> {
+  claim every selector: Selector { result.has(selector) == @is_watched(selector) }
+
   var selectors = Set<Selector>()
   for _, watch in @watches { selectors.add(watch.selector) }
   selectors
+}
+
+pub spec fn Subscribers.is_watched(self, selector: Selector) -> Bool {
+  any _, watch in @watches { watch.selector == selector }
 }
 
 // Returns a notification for each subscriber whose part differs from what it last heard, and takes
