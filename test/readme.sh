@@ -1,0 +1,21 @@
+#!/bin/bash
+# Runs README's example as a user would, in a project of its own that adds this package.
+set -euo pipefail
+folder=$(mktemp -d)
+trap 'rm -r "$folder"' EXIT
+
+# The package is copied first, since the other scripts are changing its tmp/ meanwhile.
+mkdir -p "$folder/package" "$folder/user/src"
+cp ./*.stet "$folder/package"
+cp package.stet "$folder/user"
+awk '/^```$/ { inside = 0 } inside; /^```stet$/ { inside = 1 }' README.md > "$folder/user/src/main.stet"
+
+cd "$folder/user"
+stet add ../package local/replay_store
+stet run src/main.stet > printed
+
+diff -u - printed << 'END'
+switch_boiler(true)
+19.25 -> 18.75
+replays: true
+END
