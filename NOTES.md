@@ -7,6 +7,10 @@
   a slow drift is heard once it adds up, where it would otherwise never be heard.
 - **May middleware turn one action into several?** The spec says "rewrite or drop", so it may not.
   A reducer can return an effect that asks its caller to dispatch more.
+- **May selectors that are `==` give different answers?** We take it that they don't. Stet compares
+  stored functions by `==`, so `compute(_, 0.0)` and `compute(_, -0.0)` look like the same one, as do
+  two whose Map arguments differ only in order. Switching between them keeps the old answers, which
+  breaks rule 5. Running code has no stricter test, so mending it would change the interface.
 
 ## Rules that must always hold
 1. Replaying my log from its checkpoint gives exactly the state that I have now, however the log has
