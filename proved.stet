@@ -138,8 +138,10 @@ fn after_calls(
 
   var store = AnyStore.new(start)
   for (call, selectors) in calls {
-    // Every kind of call keeps both rules.
+    // Every kind of call keeps a log that replays.
     invariant store.replays(reduce)
+
+    // And none leaves a stale answer in the cache, unless its selectors hide a change.
     invariant if are_exact(calls) { store.is_sound() }
 
     _ = make_call(edit store, call, selectors, reduce)
