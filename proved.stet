@@ -9,12 +9,19 @@ import ./replay_store {
   scope,
 }
 
-pub type Table<Answer> = List<((Int, Int), Answer)>
+pub type Table<Answer> { rows: List<((Int, Int), Answer)> }
+
+// Selectors are stored with tables, and a stored argument's == may hide any difference. This one
+// hides them all, so that no law can rest on it.
+Table<Answer> is Equal {
+  fn equals(self, _other: Self) -> Bool { true }
+}
+
 pub type AnyStore = Store<Int, Int, Int, Int, Int>
 pub type AnySelectors = Selectors<Int, Int, Int, Int>
 
-fn look_up<Answer: Owned + Copy>(rows: Table<Answer>, a: Int, b: Int) -> Answer? {
-  (try rows.first_where(row => row.0 == (a, b))).1
+fn look_up<Answer: Owned + Copy>(from: Table<Answer>, a: Int, b: Int) -> Answer? {
+  (try from.rows.first_where(row => row.0 == (a, b))).1
 }
 
 fn reduce_by(steps: Table<Step<Int, Int>>, state: Int, action: Int) -> Step<Int, Int> {

@@ -60,16 +60,12 @@ pub fn are_equal<T: Equal>(a: T, b: T) -> Bool { a == b }
 fn never_same<T>(_a: T, _b: T) -> Bool { false }
 fn unchanged<T: Copy>(value: T) -> T { value }
 
-// Whether the cache's two comparisons hide nothing. Inputs that count as the same have to give the
-// same answer, as they do with `plain` and `memoised`. And selectors that are `==` to these have to
-// be the same, as they are unless a function is stored with an argument that isn't a Key.
+// Whether the test of inputs hides nothing. Inputs that count as the same have to give the same
+// answer, as they do with `plain` and `memoised`.
 pub spec fn Selectors.is_exact(self) -> Bool {
-  (every a: Input {
+  every a: Input {
     every b: Input {
       if @is_same_input(a, b) { identical(@compute(a), @compute(b)) }
     }
-  })
-    and every other: Selectors<State, Selector, Value, Input> {
-      if other == self { identical(other, self) }
-    }
+  }
 }

@@ -46,3 +46,70 @@ test "dividing by a stored zero follows its sign" {
   expect store.select((), plain(divided(_, _, -0.0), are_equal)) == -F64.infinity()
   expect store.state() == 1.0 and store.log() == []
 }
+
+type Few = Int where 0 <= it < 3
+type Name { text: Text }
+
+Name is Equal {
+  fn equals(self, other: Self) -> Bool { @text.lower_ascii() == other.text.lower_ascii() }
+}
+
+// There's a case for each way that == can be wrong about an argument.
+type Argument = map(Map<Few, ()>) | set(Set<Few>) | float(F64) | name(Name)
+
+// What to make an argument from. There are few choices, so two in a row are often ==.
+type Recipe = map(List<Few>) | set(List<Few>) | float(Few) | name(Few)
+
+fn Recipe.make(self) -> Argument {
+  match self {
+    :map(keys) => :map(Map.of(keys, key => (key, ())))
+    :set(keys) => :set(Set.of(keys))
+    :float(at) => :float([0.0, -0.0, 0.0 / 0.0][at])
+    :name(at) => :name(Name { text: ["ann", "Ann", "bo"][at] })
+  }
+}
+
+fn shown(_input: Text, argument: Argument) -> Text {
+  match argument {
+    :map(map) => "map {map.keys()}"
+    :set(set) => "set {set.keys()}"
+    :float(number) => "float {number.bits()}"
+    :name(name) => "name {name.text}"
+  }
+}
+
+fn picked(state: Text, _selector: (), argument: Argument) -> Text { shown(state, argument) }
+fn as_is(input: Text) -> Text { input }
+
+// Selectors that show their argument, with it stored in either step.
+fn showing(argument: Argument) -> List<TextSelectors> {
+  [
+    plain(picked(_, _, argument), are_equal),
+    memoised(picked(_, _, argument), as_is, are_equal),
+    memoised(whole, shown(_, argument), are_equal),
+    memoised_by(picked(_, _, argument), are_equal, as_is, are_equal),
+    memoised_by(whole, are_equal, shown(_, argument), are_equal),
+  ]
+}
+
+test "answers and notifications follow the latest functions, whatever they're stored with" (
+  first: Recipe,
+  later: List<Recipe>,
+) {
+  way = each(0..5)
+  var store = TextStore.new(""), heard = shown("", first.make())
+  subscription = store.subscribe((), showing(first.make())[way])
+  for recipe in later {
+    selectors = showing(recipe.make())[way]
+    value = shown("", recipe.make())
+    expect store.select((), selectors) == value
+    expect store.dispatch((), keep, selectors).notifications
+      == if value == heard {
+        []
+      } else {
+        [Notification { subscription, selector: (), previous: heard, value }]
+      }
+
+    heard = value
+  }
+}
