@@ -1,10 +1,11 @@
-// The memoised answers of a store's selectors.
+// The functions that answer a store's selectors, and their memoised answers. They're kept together
+// so that nothing can change the functions and keep the answers.
 
 import ./replay_store { Selectors }
 
 // The latest answer to each selector that has been asked.
 pub type Cache<State, Selector: Key + Owned + Copy, Value: Owned, Input: Owned> {
-  pub readonly filled_by: Selectors<State, Selector, Value, Input>? = none,
+  pub readonly selectors: Selectors<State, Selector, Value, Input>,
   entries: Map<Selector, Entry<Value, Input>> = Map(),
   // Counts the changes to the state, so that an input is picked and compared once for each change,
   // however many callers ask for that selector.
@@ -14,30 +15,30 @@ pub type Cache<State, Selector: Key + Owned + Copy, Value: Owned, Input: Owned> 
 
 type Entry<Value, Input> { input: Input, value: Value, checked_at: Int }
 
-pub fn Cache.new() -> Cache<State, Selector, Value, Input> { Cache {} }
+pub fn Cache.new(
+  take selectors: Selectors<State, Selector, Value, Input>,
+) -> Cache<State, Selector, Value, Input> {
+  Cache { selectors }
+}
 
 // This has to follow every change to the state.
 pub fn Cache.note_change(edit self) { @revision += 1 }
 
-// Forgets every answer if these aren't the functions that gave them.
-pub fn Cache.switch_to(edit self, selectors: Selectors<State, Selector, Value, Input>) {
-  if @filled_by is some(current) and current == selectors { return }
+// Forgets every answer, since no test can tell that these functions would give the same ones. Their
+// `==` can hide a change to a stored argument.
+pub fn Cache.replace_selectors(
+  edit self,
+  take selectors: Selectors<State, Selector, Value, Input>,
+) {
   @entries.clear()
-  @filled_by = selectors
+  @selectors = selectors
 }
 
-// Brings a selector's answer up to date. The selectors have to be the ones last switched to.
-pub fn Cache.refresh(
-  edit self,
-  state: State,
-  selector: Selector,
-  selectors: Selectors<State, Selector, Value, Input>,
-) {
-  claim identical(@filled_by, old @filled_by)
-  claim if (old self).is_sound(state)
-      and identical(@filled_by, some(selectors))
-      and selectors.is_exact() {
-    @is_sound(state) and @holds(selector, selectors.fresh(state, selector))
+// Brings a selector's answer up to date.
+pub fn Cache.refresh(edit self, state: State, selector: Selector) {
+  claim identical(@selectors, old @selectors)
+  claim if (old self).is_sound(state) and @selectors.is_exact() {
+    @is_sound(state) and @holds(selector, @selectors.fresh(state, selector))
   }
 
   // Only the first refresh of a selector after each change does anything.
@@ -51,7 +52,7 @@ pub fn Cache.refresh(
   // That one computes just if there's no answer yet, or its input has changed.
   claim if not (old self).is_checked(selector) {
     if (old @entries).get(selector) is some(cached)
-        and selectors.is_same_input(cached.input, selectors.input_of(state, selector)) {
+        and @selectors.is_same_input(cached.input, @selectors.input_of(state, selector)) {
       @computations == old @computations and identical(@entries[selector].input, cached.input)
     } else {
       @computations == old @computations + 1
@@ -59,13 +60,13 @@ pub fn Cache.refresh(
   }
 
   if @entries.get(selector)?.checked_at == @revision { return }
-  input = selectors.input_of(state, selector)
-  if edit @entries.get(selector) is some(entry) and selectors.is_same_input(entry.input, input) {
+  input = @selectors.input_of(state, selector)
+  if edit @entries.get(selector) is some(entry) and @selectors.is_same_input(entry.input, input) {
     entry.checked_at = @revision
     return
   }
 
-  value = selectors.compute(input)
+  value = @selectors.compute(input)
   @entries[selector] = Entry { input, value, checked_at: @revision }
   @computations += 1
 }
@@ -83,10 +84,10 @@ pub fn Cache.keep_only(edit self, selectors: Set<Selector>) {
 // Each answer is the one for its input, and is fresh if it's been checked since the last change.
 pub spec fn Cache.is_sound(self, state: State) -> Bool {
   every selector, entry in @entries {
-    @filled_by is some(selectors)
-      and identical(entry.value, selectors.compute(entry.input))
+    identical(entry.value, @selectors.compute(entry.input))
       and entry.checked_at <= @revision
-      and (entry.checked_at < @revision or identical(entry.value, selectors.fresh(state, selector)))
+      and (entry.checked_at < @revision
+        or identical(entry.value, @selectors.fresh(state, selector)))
   }
 }
 

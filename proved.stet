@@ -97,34 +97,41 @@ pub type Call =
   | dispatch(Int)
   | dispatch_through(Int, Table<Int>)
   | select(Int)
+  | replace_selectors(AnySelectors)
   | subscribe(Int)
   | unsubscribe(Subscription)
   | trim_log(Size)
   | trim_cache
 
-spec fn are_exact(calls: [(Call, AnySelectors)]) -> Bool {
-  every call in calls { call.1.is_exact() }
+// The selectors that a store was made with, or else those of the last replacement.
+fn last_given(first: AnySelectors, calls: [Call]) -> AnySelectors {
+  if calls.last_where(call => call is :replace_selectors(_)) is some(:replace_selectors(latest)) {
+    return latest
+  }
+
+  first
 }
 
-// Makes one call, and returns its outcome if it dispatched an action.
+// Makes one call, and returns its outcome if it dispatched an action or replaced the selectors.
 fn make_call(
   edit store: AnyStore,
   call: Call,
-  selectors: AnySelectors,
   reduce: pure fn(take Int, Int) -> Step<Int, Int> uses nothing,
 ) -> Outcome<Int, Int, Int>? {
   match call {
-    :dispatch(action) => return store.dispatch(action, reduce, selectors)
+    :dispatch(action) => return store.dispatch(action, reduce)
     :dispatch_through(action, rewrites) => {
       return store.dispatch_through(
         action,
         (state, take seen) => look_up(rewrites, state, seen),
         reduce,
-        selectors,
       )
     }
-    :select(selector) => _ = store.select(selector, selectors)
-    :subscribe(selector) => _ = store.subscribe(selector, selectors)
+    :select(selector) => _ = store.select(selector)
+    :replace_selectors(selectors) => {
+      return Outcome { effects: [], notifications: store.replace_selectors(selectors) }
+    }
+    :subscribe(selector) => _ = store.subscribe(selector)
     :unsubscribe(subscription) => _ = store.unsubscribe(subscription)
     :trim_log(keep) => store.trim_log(keep, reduce)
     :trim_cache => store.trim_cache()
@@ -134,24 +141,27 @@ fn make_call(
 }
 
 // Makes any series of calls on a new store. They share a reducer, but each may be passed different
-// selectors and middleware.
+// middleware.
 fn after_calls(
   start: Int,
-  calls: [(Call, AnySelectors)],
+  first: AnySelectors,
+  calls: [Call],
   reduce: pure fn(take Int, Int) -> Step<Int, Int> uses nothing,
 ) -> AnyStore {
   claim result.replays(reduce)
-  claim if are_exact(calls) { result.is_sound() }
+  claim identical(result.selectors(), last_given(first, calls))
+  claim if result.selectors().is_exact() { result.is_sound() }
 
-  var store = AnyStore.new(start)
-  for (call, selectors) in calls {
+  var store = AnyStore.new(start, first)
+  for at, call in calls {
     // Every kind of call keeps a log that replays.
     invariant store.replays(reduce)
 
-    // And none leaves a stale answer in the cache, unless its selectors hide a change.
-    invariant if are_exact(calls) { store.is_sound() }
+    // And none leaves a stale answer in the cache, unless the latest selectors hide a change.
+    invariant identical(store.selectors(), last_given(first, calls[..at]))
+    invariant if store.selectors().is_exact() { store.is_sound() }
 
-    _ = make_call(edit store, call, selectors, reduce)
+    _ = make_call(edit store, call, reduce)
   }
 
   store
@@ -159,24 +169,26 @@ fn after_calls(
 
 fn replay_matches(
   start: Int,
-  calls: [(Call, AnySelectors)],
+  first: AnySelectors,
+  calls: [Call],
   reduce: pure fn(take Int, Int) -> Step<Int, Int> uses nothing,
 ) -> Bool {
   claim result
 
-  store = after_calls(start, calls, reduce)
+  store = after_calls(start, first, calls, reduce)
   replay(store.checkpoint(), store.log(), reduce) == store.state()
 }
 
 // Whatever calls have been made, replaying the log gives the current state.
 pub fn the_log_always_replays(
   start: Int,
-  calls: [(Call, AnySelectors)],
+  first: AnySelectors,
+  calls: [Call],
   steps: Table<Step<Int, Int>>,
 ) -> Bool {
   claim result
 
-  replay_matches(start, calls, (take state, action) => reduce_by(steps, state, action))
+  replay_matches(start, first, calls, (take state, action) => reduce_by(steps, state, action))
 }
 
 // The action that a call should give the reducer, if any.
@@ -190,18 +202,20 @@ fn action_of(call: Call, state: Int) -> Int? {
 
 fn follows_its_actions(
   start: Int,
-  calls: [(Call, AnySelectors)],
+  first: AnySelectors,
+  calls: [Call],
   reduce: pure fn(take Int, Int) -> Step<Int, Int> uses nothing,
 ) -> Bool {
   claim result
 
-  var store = AnyStore.new(start), actions = List<Int>()
-  for (call, selectors) in calls {
+  var store = AnyStore.new(start, first), actions = List<Int>()
+  for call in calls {
     invariant store.state() == replayed(start, actions, reduce)
 
     action = action_of(call, store.state())
-    effects = action.map(reduced => reduce(store.state(), reduced).effects)
-    outcome = make_call(edit store, call, selectors, reduce)
+    var effects = action.map(reduced => reduce(store.state(), reduced).effects)
+    if call is :replace_selectors(_) { effects = List<Int>() }
+    outcome = make_call(edit store, call, reduce)
     if outcome.map(done => done.effects) != effects { return false }
     if action is some(reduced) { actions.push(reduced) }
   }
@@ -214,26 +228,29 @@ fn follows_its_actions(
 // own action, and no others.
 pub fn only_actions_change_the_state(
   start: Int,
-  calls: [(Call, AnySelectors)],
+  first: AnySelectors,
+  calls: [Call],
   steps: Table<Step<Int, Int>>,
 ) -> Bool {
   claim result
 
-  follows_its_actions(start, calls, (take state, action) => reduce_by(steps, state, action))
+  follows_its_actions(start, first, calls, (take state, action) => reduce_by(steps, state, action))
 }
 
-// Whatever calls have been made, a selector's answer is the one that's computed with no cache.
+// Whatever calls have been made, a selector's answer is the one that's computed with no cache, by
+// the functions that the store was last given.
 pub fn answers_are_fresh(
   start: Int,
-  calls: [(Call, AnySelectors)],
+  first: AnySelectors,
+  calls: [Call],
   steps: Table<Step<Int, Int>>,
   selector: Int,
-  selectors: AnySelectors,
 ) -> Bool {
-  claim if are_exact(calls) and selectors.is_exact() { result }
+  claim if last_given(first, calls).is_exact() { result }
 
-  var store = after_calls(start, calls, (take state, action) => reduce_by(steps, state, action))
-  store.select(selector, selectors) == selectors.fresh(store.state(), selector)
+  var store =
+    after_calls(start, first, calls, (take state, action) => reduce_by(steps, state, action))
+  store.select(selector) == last_given(first, calls).fresh(store.state(), selector)
 }
 
 // Someone subscribes to any store, and later unsubscribes. Whatever calls come between and after,
@@ -241,35 +258,25 @@ pub fn answers_are_fresh(
 pub fn nothing_is_heard_after_unsubscribing(
   edit store: AnyStore,
   selector: Int,
-  first_selectors: AnySelectors,
-  between: [(Call, AnySelectors)],
-  later: [(Call, AnySelectors)],
+  between: [Call],
+  later: [Call],
   steps: Table<Step<Int, Int>>,
 ) -> Bool {
   claim result
 
-  mine = store.subscribe(selector, first_selectors)
-  for (call, selectors) in between {
+  mine = store.subscribe(selector)
+  for call in between {
     invariant store.has_issued(mine)
 
-    _ = make_call(
-      edit store,
-      call,
-      selectors,
-      (take state, action) => reduce_by(steps, state, action),
-    )
+    _ = make_call(edit store, call, (take state, action) => reduce_by(steps, state, action))
   }
 
   _ = store.unsubscribe(mine)
-  for (call, selectors) in later {
+  for call in later {
     invariant store.has_ended(mine)
 
-    outcome = make_call(
-      edit store,
-      call,
-      selectors,
-      (take state, action) => reduce_by(steps, state, action),
-    ) else continue
+    outcome = make_call(edit store, call, (take state, action) => reduce_by(steps, state, action))
+      else continue
     if outcome.notifications.any(due => due.subscription == mine) { return false }
   }
 

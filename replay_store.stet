@@ -1,7 +1,8 @@
 // A store that holds all of a program's state in one value, which changes only through actions.
 //
-// The store is data, and runs nothing by itself. Each call is passed the functions that it needs,
-// and a dispatch returns the work that its caller has to do.
+// The store is data, and runs nothing by itself. It keeps the functions that answer its selectors,
+// and each call is passed any others that it needs. A dispatch returns the work that its caller has
+// to do.
 
 pub module
 
@@ -28,6 +29,11 @@ pub type Store<State: Owned + Copy, Action: Owned, Selector: Key + Owned + Copy,
     }
   }
 
+  // The functions that answer the selectors are always the ones that it was last given.
+  claim every pub method except [replace_selectors] {
+    identical(@selectors(), (old self).selectors())
+  }
+
 // A store never gives out the same id twice. It means nothing to another store.
 pub data Subscription { id: Int }
 
@@ -46,12 +52,15 @@ pub data Outcome<Effect, Selector, Value> {
   notifications: List<Notification<Selector, Value>>,
 }
 
-pub fn Store.new(take state: State) -> Store<State, Action, Selector, Value, Input> {
+pub fn Store.new(
+  take state: State,
+  take selectors: Selectors<State, Selector, Value, Input>,
+) -> Store<State, Action, Selector, Value, Input> {
   claim identical(result.state(), old state) and identical(result.checkpoint(), old state)
   claim result.log().size == 0 and result.is_sound()
-  claim result.subscribers.watches.size == 0
+  claim result.subscribers.watches.size == 0 and identical(result.selectors(), old selectors)
 
-  Store { history: History.new(state), cache: Cache.new(), subscribers: Subscribers.new() }
+  Store { history: History.new(state), cache: Cache.new(selectors), subscribers: Subscribers.new() }
 }
 
 pub fn Store.state(self) -> read State { @history.state }
@@ -67,10 +76,10 @@ pub fn Store.dispatch<State, Action, Selector, Value, Input, Effect: Owned>(
   edit self,
   take action: Action,
   reduce: pure fn(take State, Action) -> Step<State, Effect> uses nothing,
-  selectors: Selectors<State, Selector, Value, Input>,
 ) -> Outcome<Effect, Selector, Value> {
   spec step = reduce((old self).state(), old action)
   spec watches = old @subscribers.watches
+  spec selectors = (old self).selectors()
 
   claim identical(@state(), step.state) and identical(result.effects, step.effects)
   claim identical(@log(), (old self).log() + [old action])
@@ -88,8 +97,7 @@ pub fn Store.dispatch<State, Action, Selector, Value, Input, Effect: Owned>(
 
   effects = @history.apply(action, reduce)
   @cache.note_change()
-  @cache.switch_to(selectors)
-  notifications = @subscribers.notify(@history.state, edit @cache, selectors)
+  notifications = @subscribers.notify(@history.state, edit @cache)
   Outcome { effects, notifications }
 }
 
@@ -103,9 +111,9 @@ pub fn Store.dispatch_through<State, Action, Selector, Value, Input, Effect: Own
   take action: Action,
   middleware: fn(State, take Action) -> Action?,
   reduce: pure fn(take State, Action) -> Step<State, Effect> uses nothing,
-  selectors: Selectors<State, Selector, Value, Input>,
 ) -> Outcome<Effect, Selector, Value>? {
   spec watches = old @subscribers.watches
+  spec selectors = (old self).selectors()
 
   claim if (old self).replays(reduce) { @replays(reduce) }
   claim if result is none { identical(self, old self) }
@@ -133,33 +141,49 @@ pub fn Store.dispatch_through<State, Action, Selector, Value, Input, Effect: Own
   }
 
   passed = try middleware(@history.state, action)
-  @dispatch(passed, reduce, selectors)
+  @dispatch(passed, reduce)
 }
 
 // Answers a selector for the current state, from the cache if its input hasn't changed. The answer
 // is a copy, so put a large one in a Frozen.
-pub fn Store.select(
-  edit self,
-  selector: Selector,
-  selectors: Selectors<State, Selector, Value, Input>,
-) -> Value {
+pub fn Store.select(edit self, selector: Selector) -> Value {
   claim identical(self, Store { ..old self, cache: @cache })
-  claim if (old self).is_sound() and selectors.is_exact() {
-    @is_sound() and identical(result, selectors.fresh(@state(), selector))
+  claim if (old self).is_sound() and @selectors().is_exact() {
+    @is_sound() and identical(result, @selectors().fresh(@state(), selector))
   }
 
-  @cache.switch_to(selectors)
-  @cache.refresh(@history.state, selector, selectors)
+  @cache.refresh(@history.state, selector)
   @cache.answer(selector)
 }
 
-// Asks for a notification from each dispatch that changes a selector's answer. None is due for the
-// current answer, which `select` gives.
-pub fn Store.subscribe(
+// Answers selectors by these functions from now on, and returns the notifications that are due, as
+// a dispatch would. It forgets every cached answer, even if the functions are the same as before.
+pub fn Store.replace_selectors(
   edit self,
-  take selector: Selector,
-  selectors: Selectors<State, Selector, Value, Input>,
-) -> Subscription {
+  take selectors: Selectors<State, Selector, Value, Input>,
+) -> List<Notification<Selector, Value>> {
+  spec watches = old @subscribers.watches
+
+  claim identical(@selectors(), old selectors) and identical(@history, old @history)
+  claim are_in_order(result) and are_for(result, watches)
+  claim every id: Int { @subscribers.watches.has(id) == watches.has(id) }
+
+  // This holds even if the old functions had left a stale answer.
+  claim if @selectors().is_exact() {
+    @is_sound()
+      and (every id, before in watches {
+        is_served(id, before, @subscribers.watches[id], result, @state(), @selectors())
+      })
+      and every due in result { is_due(due, watches, @state(), @selectors()) }
+  }
+
+  @cache.replace_selectors(selectors)
+  @subscribers.notify(@history.state, edit @cache)
+}
+
+// Asks for a notification from each dispatch or replacement that changes a selector's answer. None
+// is due for the current answer, which `select` gives.
+pub fn Store.subscribe(edit self, take selector: Selector) -> Subscription {
   claim identical(@history, old @history)
   claim (old self).watch(result) is none
   claim @has_issued(result) and every earlier: Subscription {
@@ -170,14 +194,14 @@ pub fn Store.subscribe(
     other == result or identical(@watch(other), (old self).watch(other))
   }
 
-  claim if (old self).is_sound() and selectors.is_exact() {
+  claim if (old self).is_sound() and @selectors().is_exact() {
     @is_sound()
       and @watch(result) is some(watch)
       and identical(watch.selector, old selector)
-      and identical(watch.heard, selectors.fresh(@state(), old selector))
+      and identical(watch.heard, @selectors().fresh(@state(), old selector))
   }
 
-  current = @select(selector, selectors)
+  current = @select(selector)
   @subscribers.add(selector, current)
 }
 
@@ -234,6 +258,9 @@ pub spec fn Store.replays<State, Action, Selector, Value, Input, Effect: Owned>(
 ) -> Bool {
   identical(@state(), replayed(@checkpoint(), @log(), reduce))
 }
+
+// The functions that the store was last given.
+pub spec fn Store.selectors(self) -> Selectors<State, Selector, Value, Input> { @cache.selectors }
 
 // Whether the cache holds nothing stale. That's true of a new store, and every call keeps it true
 // as long as its selectors are exact.

@@ -6,7 +6,7 @@
 part of replay_store
 
 // The functions that answer all of a program's selectors. They're stored functions and not closures
-// so that they're pure, and so that the cache can tell when it's passed different ones.
+// so that they're pure, and so that a store can keep them.
 pub type Selectors<State, Selector, Value: Owned, Input> {
   internal input_of: fn(State, Selector) -> Input,
   internal compute: fn(Input) -> Value,

@@ -37,17 +37,16 @@ pub spec fn Subscribers.is_watched(self, selector: Selector) -> Bool {
 }
 
 // Returns a notification for each subscriber whose part differs from what it last heard, and takes
-// that as heard. The cache has to have been switched to these selectors.
+// that as heard.
 pub fn Subscribers.notify<Selector, Value, State, Input: Owned>(
   edit self,
   state: State,
   edit cache: Cache<State, Selector, Value, Input>,
-  selectors: Selectors<State, Selector, Value, Input>,
 ) -> List<Notification<Selector, Value>> {
-  spec can_trust_cache = (old cache).is_sound(state)
-    and identical((old cache).filled_by, some(selectors))
-    and selectors.is_exact()
+  spec selectors = old cache.selectors
+  spec can_trust_cache = (old cache).is_sound(state) and selectors.is_exact()
 
+  claim identical(cache.selectors, selectors)
   claim @next_id == old @next_id and every id: Int { @watches.has(id) == (old @watches).has(id) }
   claim are_in_order(result) and are_for(result, old @watches)
   claim if can_trust_cache {
@@ -60,10 +59,8 @@ pub fn Subscribers.notify<Selector, Value, State, Input: Owned>(
 
   var due = List<Notification<Selector, Value>>()
   for id, edit watch in @watches {
-    invariant if can_trust_cache {
-      cache.is_sound(state) and identical(cache.filled_by, some(selectors))
-    }
-
+    invariant identical(cache.selectors, selectors)
+    invariant if can_trust_cache { cache.is_sound(state) }
     invariant are_for(due, old @watches)
     invariant every other in due { not _rest.has(other.subscription.id) }
     invariant every a in 0..due.size {
@@ -80,11 +77,11 @@ pub fn Subscribers.notify<Selector, Value, State, Input: Owned>(
       }
     }
 
-    cache.refresh(state, watch.selector, selectors)
+    cache.refresh(state, watch.selector)
     value = cache.answer(watch.selector)
 
     // `heard` stays as it is when nothing is due, so that changes too small to count can add up.
-    if selectors.is_same(watch.heard, value) { continue }
+    if cache.selectors.is_same(watch.heard, value) { continue }
     previous = replace(edit watch.heard, value)
     due.push(Notification {
       subscription: Subscription { id },

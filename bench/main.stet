@@ -49,11 +49,13 @@ fn time(name: Str, count: Int, run: fn(Int)) {
 
 fn main() {
   selectors: Selectors<Sheet, Query, Int, Input> = memoised(input_of, compute, are_equal)
-  var store =
-    Store<Sheet, Action, Query, Int, Input>.new(Sheet { cells: List.filled(cell_count, 0) })
-  time("dispatch", cell_count, at => _ = store.dispatch(:bump(at), reduce, selectors))
+  var store = Store<Sheet, Action, Query, Int, Input>.new(
+    Sheet { cells: List.filled(cell_count, 0) },
+    selectors,
+  )
+  time("dispatch", cell_count, at => _ = store.dispatch(:bump(at), reduce))
   time("dispatch, and trim to a million", 2 * cell_count, at => {
-    _ = store.dispatch(:bump(at % cell_count), reduce, selectors)
+    _ = store.dispatch(:bump(at % cell_count), reduce)
     store.trim_log(1_000_000, reduce)
   })
 
@@ -64,24 +66,16 @@ fn main() {
   })
 
   var subscriptions = List<replay_store.Subscription>()
-  time(
-    "subscribe",
-    subscriber_count,
-    at => subscriptions.push(store.subscribe(:cell(at), selectors)),
-  )
-  time("dispatch to 100,000 selectors", 100, at => _ = store.dispatch(:bump(at), reduce, selectors))
+  time("subscribe", subscriber_count, at => subscriptions.push(store.subscribe(:cell(at))))
+  time("dispatch to 100,000 selectors", 100, at => _ = store.dispatch(:bump(at), reduce))
   time("unsubscribe", subscriber_count, at => _ = store.unsubscribe(subscriptions[at]))
   time("trim the cache", 1, _ => store.trim_cache())
 
-  for _ in 0..subscriber_count { _ = store.subscribe(:total, selectors) }
+  for _ in 0..subscriber_count { _ = store.subscribe(:total) }
   time(
     "dispatch to 100,000 who share a large input",
     100,
-    at => _ = store.dispatch(:move_to(at), reduce, selectors),
+    at => _ = store.dispatch(:move_to(at), reduce),
   )
-  time(
-    "the same, and all are notified",
-    100,
-    at => _ = store.dispatch(:bump(at), reduce, selectors),
-  )
+  time("the same, and all are notified", 100, at => _ = store.dispatch(:bump(at), reduce))
 }

@@ -54,7 +54,7 @@ type Editor = Store<Document, Action, Label, Text, Input>
 // The store only says what's due. This is the one place that does it.
 fn send(edit editor: Editor, take action: Action) {
   Console.print("> {action}")
-  outcome = editor.dispatch_through(action, tidy, reduce, labels()) else {
+  outcome = editor.dispatch_through(action, tidy, reduce) else {
     Console.print("  dropped")
     return
   }
@@ -69,8 +69,8 @@ fn send(edit editor: Editor, take action: Action) {
 }
 
 fn main() {
-  var editor = Editor.new(Document { title: "Untitled" })
-  for label in Label.all { _ = editor.subscribe(label, labels()) }
+  var editor = Editor.new(Document { title: "Untitled" }, labels())
+  for label in Label.all { _ = editor.subscribe(label) }
 
   send(edit editor, :canvas(:erase_last))
   send(edit editor, :canvas(:draw(canvas.Rectangle { width: 4, height: 3 })))

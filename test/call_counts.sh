@@ -22,24 +22,24 @@ fn is_same(a: Int, b: Int) -> Bool { _ = trace("call is_same"); a == b }
 
 fn main() {
   selectors = memoised_by(cell, is_same_input, double, is_same)
-  var store = Store<List<Int>, Int, Int, Int, Int>.new([0, 0, 0, 0])
+  var store = Store<List<Int>, Int, Int, Int, Int>.new([0, 0, 0, 0], selectors)
 
   _ = trace("step 10 subscribe to 2 selectors")
-  for at in 0..10 { _ = store.subscribe(at % 2, selectors) }
+  for at in 0..10 { _ = store.subscribe(at % 2) }
   _ = trace("step ask twice for a third")
-  for _ in 0..2 { _ = store.select(2, selectors) }
+  for _ in 0..2 { _ = store.select(2) }
   _ = trace("step change neither of the 2")
-  _ = store.dispatch(3, bump, selectors)
+  _ = store.dispatch(3, bump)
   _ = trace("step change one of them")
-  _ = store.dispatch(0, bump, selectors)
+  _ = store.dispatch(0, bump)
   _ = trace("step ask for both")
-  for at in 0..2 { _ = store.select(at, selectors) }
+  for at in 0..2 { _ = store.select(at) }
   _ = trace("step ask twice for the third")
-  for _ in 0..2 { _ = store.select(2, selectors) }
+  for _ in 0..2 { _ = store.select(2) }
   _ = trace("step change the other through middleware")
-  _ = store.dispatch_through(0, (_, take at) => at + 1, bump, selectors)
+  _ = store.dispatch_through(0, (_, take at) => at + 1, bump)
   _ = trace("step drop an action")
-  _ = store.dispatch_through(0, (_, take _at) => none, bump, selectors)
+  _ = store.dispatch_through(0, (_, take _at) => none, bump)
   _ = trace("step trim 3 actions to 2")
   store.trim_log(2, bump)
   _ = trace("step trim those to none")

@@ -28,24 +28,24 @@ fn repeat(what: Str, started: MonotonicTime, call: fn(Int)) {
 }
 
 fn make_every_call<Input: Owned>(selectors: Selectors<Int, Int, F64, Input>) {
-  var store = Store<Int, Int, Int, F64, Input>.new(0)
+  var store = Store<Int, Int, Int, F64, Input>.new(0, selectors)
   var started = Clock.monotonic()
-  repeat("select", started, item => _ = store.select(item, selectors))
-  repeat("dispatch", started, _ => _ = store.dispatch(1, add, selectors))
-  repeat("subscribe", started, item => _ = store.subscribe(item, selectors))
+  repeat("select", started, item => _ = store.select(item))
+  repeat("dispatch", started, _ => _ = store.dispatch(1, add))
+  repeat("subscribe", started, item => _ = store.subscribe(item))
 
   // In this store every other action changes nothing, and the rest notify its one subscriber.
-  store = Store.new(0)
-  _ = store.subscribe(0, selectors)
+  store = Store.new(0, selectors)
+  _ = store.subscribe(0)
   started = Clock.monotonic()
-  repeat("dispatch to a subscriber", started, at => _ = store.dispatch(at % 2, add, selectors))
+  repeat("dispatch to a subscriber", started, at => _ = store.dispatch(at % 2, add))
   repeat("dispatch_through", started, at => {
-    _ = store.dispatch_through(at, (_, take action) => action % 2, add, selectors)
+    _ = store.dispatch_through(at, (_, take action) => action % 2, add)
   })
 
   started = Clock.monotonic()
-  repeat("a cached select", started, _ => _ = store.select(0, selectors))
-  repeat("unsubscribe", started, _ => _ = store.unsubscribe(store.subscribe(0, selectors)))
+  repeat("a cached select", started, _ => _ = store.select(0))
+  repeat("unsubscribe", started, _ => _ = store.unsubscribe(store.subscribe(0)))
   repeat("trim_log", started, at => store.trim_log(size - at, add))
   repeat("trim_cache", started, _ => store.trim_cache())
 }

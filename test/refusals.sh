@@ -33,7 +33,6 @@ fn zero<T>(_input: T) -> Int { 0 }
 fn random(_input: Int) -> Int { Random.below(9) }
 
 pub fn use(edit store: Store<Int, Int, (), Int, Int>, edit parent: Parent) {
-  var selectors = plain(pick, are_equal)
   $1
 }
 END
@@ -58,8 +57,8 @@ refuses() {
 # No call takes a reducer that reads the outside world, or that edits something besides its state.
 # For `scope`, that's a child that edits the rest of its parent.
 for statement in \
-  '_ = store.dispatch(1, ARG, selectors)' \
-  '_ = store.dispatch_through(1, (_, take action) => action, ARG, selectors)' \
+  '_ = store.dispatch(1, ARG)' \
+  '_ = store.dispatch_through(1, (_, take action) => action, ARG)' \
   'store.trim_log(0, ARG)' \
   '_ = replay(0, [1], ARG)' \
   '_ = add(0, 1).then(1, ARG)' \
@@ -81,14 +80,16 @@ refuses unmet-trait '_ = memoised(ARG, zero, are_equal)' pick_list \
 
 # A selector can't depend on anything but its input.
 for statement in \
-  'selectors = plain(ARG, are_equal)' \
-  'selectors = memoised(ARG, zero, are_equal)' \
-  'selectors = memoised_by(ARG, are_equal, zero, are_equal)'; do
+  '_ = store.replace_selectors(plain(ARG, are_equal))' \
+  '_ = store.replace_selectors(memoised(ARG, zero, are_equal))' \
+  '_ = store.replace_selectors(memoised_by(ARG, are_equal, zero, are_equal))'; do
   refuses effect-not-allowed "$statement" pick pick_random
 done
 
-refuses effect-not-allowed 'selectors = memoised(pick, ARG, are_equal)' zero random
-refuses effect-not-allowed 'selectors = memoised_by(pick, are_equal, ARG, are_equal)' zero random
+refuses effect-not-allowed \
+  '_ = store.replace_selectors(memoised(pick, ARG, are_equal))' zero random
+refuses effect-not-allowed \
+  '_ = store.replace_selectors(memoised_by(pick, are_equal, ARG, are_equal))' zero random
 
 # The state, the checkpoint and the log change only through the store's own calls.
 refuses immutable 'edit n = ARG; n += 1' parent.part 'store.state()' 'store.checkpoint()' 'store.log()[0]'

@@ -2,12 +2,14 @@
 // checkpoint: it keeps every action and state, and answers each query straight from the state.
 
 import replay_store { Notification, Subscription, are_equal, memoised, memoised_by, replay }
-import ./till { Action, Effect, Query, Till, TillStore, Value, compute, input_of, reduce }
+import ./till {
+  Action, Effect, Query, Till, TillSelectors, TillStore, Value, compute, input_of, reduce,
+}
 
 type Few = Int where 0 <= it < 6
 
-// Some calls pass other selectors than the last one did, with a fee, a looser equality or their own
-// test of an input.
+// The selectors may be replaced by ones with a fee, a looser equality or their own test of an
+// input.
 data Rules { has_fee: Bool, is_loose: Bool, has_input_test: Bool }
 
 type Call =
@@ -18,10 +20,20 @@ type Call =
   | unsubscribe(Few)
   | trim_log(Few)
   | trim_cache
-  | switch_to(Rules)
+  | replace_selectors(Rules)
 
 fn is_same(a: Value, b: Value, is_loose: Bool) -> Bool {
   if is_loose and a is :cents(x) and b is :cents(y) { (x - y).abs() < 10 } else { a == b }
+}
+
+fn Rules.selectors(self) -> TillSelectors {
+  fee = if @has_fee { 7 } else { 0 }
+  equality = is_same(_, _, @is_loose)
+  if @has_input_test {
+    memoised_by(input_of, are_equal, compute(_, fee), equality)
+  } else {
+    memoised(input_of, compute(_, fee), equality)
+  }
 }
 
 data Listener { subscription: Subscription, query: Query, heard: Value, is_active: Bool = true }
@@ -31,7 +43,7 @@ data Model {
   actions: List<Action> = [],
   trimmed: Int = 0,
   listeners: List<Listener> = [],
-  rules: Rules = Rules { has_fee: false, is_loose: false, has_input_test: false },
+  rules: Rules,
 }
 
 fn Model.state(self) -> read Till { @states[@states.size - 1] }
@@ -49,6 +61,10 @@ fn Model.dispatch(edit self, action: Action) -> (List<Effect>, List<Notification
   step = reduce(@state(), action)
   @states.push(step.state)
   @actions.push(action)
+  (step.effects, @notify())
+}
+
+fn Model.notify(edit self) -> List<Notification<Query, Value>> {
   var due = List<Notification<Query, Value>>()
   for at, listener in copy @listeners {
     value = @answer(listener.query)
@@ -64,7 +80,7 @@ fn Model.dispatch(edit self, action: Action) -> (List<Effect>, List<Notification
     }
   }
 
-  (step.effects, due)
+  due
 }
 
 fn middleware(state: Till, take action: Action) -> Action? {
@@ -72,21 +88,13 @@ fn middleware(state: Till, take action: Action) -> Action? {
 }
 
 fn call_both(edit store: TillStore, edit model: Model, call: Call) {
-  fee = if model.rules.has_fee { 7 } else { 0 }
-  equality = is_same(_, _, model.rules.is_loose)
-  selectors = if model.rules.has_input_test {
-    memoised_by(input_of, are_equal, compute(_, fee), equality)
-  } else {
-    memoised(input_of, compute(_, fee), equality)
-  }
-
   match call {
     :dispatch(action) => {
-      outcome = store.dispatch(action, reduce, selectors)
+      outcome = store.dispatch(action, reduce)
       expect (outcome.effects, outcome.notifications) == model.dispatch(action)
     }
     :dispatch_through(action) => {
-      outcome = store.dispatch_through(action, middleware, reduce, selectors)
+      outcome = store.dispatch_through(action, middleware, reduce)
       if middleware(model.state(), action) is some(passed) {
         expect outcome is some(done)
           and (done.effects, done.notifications) == model.dispatch(passed)
@@ -95,11 +103,11 @@ fn call_both(edit store: TillStore, edit model: Model, call: Call) {
       }
     }
     :select(query) => {
-      expect store.select(query, selectors) == model.answer(query)
-      expect selectors.fresh(store.state(), query) == model.answer(query)
+      expect store.select(query) == model.answer(query)
+      expect model.rules.selectors().fresh(store.state(), query) == model.answer(query)
     }
     :subscribe(query) => {
-      subscription = store.subscribe(query, selectors)
+      subscription = store.subscribe(query)
       expect model.listeners.all(listener => listener.subscription != subscription)
       heard = model.answer(query)
       model.listeners.push(Listener { subscription, query, heard })
@@ -113,12 +121,19 @@ fn call_both(edit store: TillStore, edit model: Model, call: Call) {
       model.trimmed = max(model.trimmed, model.actions.size - keep)
     }
     :trim_cache => store.trim_cache()
-    :switch_to(rules) => model.rules = rules
+    :replace_selectors(rules) => {
+      model.rules = rules
+      expect store.replace_selectors(rules.selectors()) == model.notify()
+    }
   }
 }
 
-test "any series of calls agrees with the model" (watched: List<Query>, calls: List<Call>) {
-  var store = TillStore.new(Till {}), model = Model {}
+test "any series of calls agrees with the model" (
+  rules: Rules,
+  watched: List<Query>,
+  calls: List<Call>,
+) {
+  var store = TillStore.new(Till {}, rules.selectors()), model = Model { rules }
   for query in watched { call_both(edit store, edit model, :subscribe(query)) }
   for call in calls {
     call_both(edit store, edit model, call)

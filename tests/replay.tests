@@ -2,17 +2,17 @@ import replay_store { replay }
 import ./till { Action, Till, TillStore, reduce, selectors }
 
 test "a dispatch changes the state, logs the action and returns its effects in order" {
-  var store = TillStore.new(Till { label: "front" })
-  expect store.dispatch(:ring_up(5), reduce, selectors()).effects == [:beep, :print(5)]
-  expect store.dispatch(:relabel("back"), reduce, selectors()).effects == []
+  var store = TillStore.new(Till { label: "front" }, selectors())
+  expect store.dispatch(:ring_up(5), reduce).effects == [:beep, :print(5)]
+  expect store.dispatch(:relabel("back"), reduce).effects == []
   expect store.state() == Till { prices: [5], label: "back" }
   expect store.log() == [:ring_up(5), :relabel("back")]
   expect store.checkpoint() == Till { label: "front" }
 }
 
 test "an action that changes nothing is still logged" {
-  var store = TillStore.new(Till {})
-  _ = store.dispatch(:void_last, reduce, selectors())
+  var store = TillStore.new(Till {}, selectors())
+  _ = store.dispatch(:void_last, reduce)
   expect store.state() == Till {} and store.log() == [:void_last]
 }
 
@@ -20,9 +20,9 @@ test "each prefix of the log replays to the state of that time" (
   start: Till,
   actions: List<Action>,
 ) {
-  var store = TillStore.new(start), states: List<Till> = [start]
+  var store = TillStore.new(start, selectors()), states: List<Till> = [start]
   for action in actions {
-    _ = store.dispatch(action, reduce, selectors())
+    _ = store.dispatch(action, reduce)
     states.push(store.state())
   }
 
@@ -32,8 +32,8 @@ test "each prefix of the log replays to the state of that time" (
 }
 
 test "trimming moves the oldest actions into the checkpoint" {
-  var store = TillStore.new(Till {})
-  for price in [1, 2, 3, 4, 5] { _ = store.dispatch(:ring_up(u8(price)), reduce, selectors()) }
+  var store = TillStore.new(Till {}, selectors())
+  for price in [1, 2, 3, 4, 5] { _ = store.dispatch(:ring_up(u8(price)), reduce) }
 
   store.trim_log(each(5, 6, 1 << 56), reduce)
   expect store.checkpoint().prices == [] and store.log().size == 5
@@ -51,9 +51,9 @@ test "trimming moves the oldest actions into the checkpoint" {
 
 test "a log that's trimmed after every dispatch still replays" (actions: List<Action>) {
   keep = each(0..4)
-  var store = TillStore.new(Till {})
+  var store = TillStore.new(Till {}, selectors())
   for done, action in actions {
-    _ = store.dispatch(action, reduce, selectors())
+    _ = store.dispatch(action, reduce)
     store.trim_log(keep, reduce)
     expect store.log() == actions[..=done].last_items(keep)
     expect replay(store.checkpoint(), store.log(), reduce) == store.state()

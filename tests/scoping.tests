@@ -69,11 +69,14 @@ fn reduce_chain(
 fn nothing(_shops: List<Shop>, _selector: ()) -> () { () }
 
 test "nested scopes keep to their parts, and replay" (actions: List<(Bool, ShopAction)>) {
-  var store = Store<List<Shop>, (Bool, ShopAction), (), (), ()>.new([Shop {}, Shop {}])
+  var store = Store<List<Shop>, (Bool, ShopAction), (), (), ()>.new(
+    [Shop {}, Shop {}],
+    plain(nothing, are_equal),
+  )
   for action in actions {
     other = if action.0 { 0 } else { 1 }
     before = copy store.state()[other]
-    _ = store.dispatch(action, reduce_chain, plain(nothing, are_equal))
+    _ = store.dispatch(action, reduce_chain)
     expect store.state()[other] == before
   }
 

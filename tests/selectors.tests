@@ -2,41 +2,43 @@ import replay_store { Step, Store, memoised_by, plain }
 import ./till { Till, TillStore, reduce, selectors }
 
 test "a selector computes again only when its input has changed" {
-  var store = TillStore.new(Till { prices: [1, 2] })
-  expect store.select(:total, selectors()) == :cents(3)
-  expect store.select(:total, selectors()) == :cents(3) and store.computations() == 1
+  var store = TillStore.new(Till { prices: [1, 2] }, selectors())
+  expect store.select(:total) == :cents(3)
+  expect store.select(:total) == :cents(3) and store.computations() == 1
 
-  _ = store.dispatch(:relabel("back"), reduce, selectors())
-  expect store.select(:total, selectors()) == :cents(3) and store.computations() == 1
+  _ = store.dispatch(:relabel("back"), reduce)
+  expect store.select(:total) == :cents(3) and store.computations() == 1
 
-  _ = store.dispatch(:ring_up(4), reduce, selectors())
-  expect store.select(:total, selectors()) == :cents(7) and store.computations() == 2
+  _ = store.dispatch(:ring_up(4), reduce)
+  expect store.select(:total) == :cents(7) and store.computations() == 2
 }
 
 test "selectors with different arguments don't evict each other" {
-  var store = TillStore.new(Till { prices: [1, 2] })
+  var store = TillStore.new(Till { prices: [1, 2] }, selectors())
   for _ in 0..3 {
-    expect store.select(:price(0), selectors()) == :cents(1)
-    expect store.select(:price(1), selectors()) == :cents(2)
+    expect store.select(:price(0)) == :cents(1)
+    expect store.select(:price(1)) == :cents(2)
   }
 
   expect store.computations() == 2
 }
 
 test "an answer from other functions isn't reused" {
-  var store = TillStore.new(Till { prices: [1, 2] })
-  expect store.select(:total, selectors(fee: 0)) == :cents(3)
-  expect store.select(:total, selectors(fee: 10)) == :cents(13)
-  expect store.select(:total, selectors(fee: 0)) == :cents(3)
+  var store = TillStore.new(Till { prices: [1, 2] }, selectors())
+  expect store.select(:total) == :cents(3)
+  _ = store.replace_selectors(selectors(fee: 10))
+  expect store.select(:total) == :cents(13)
+  _ = store.replace_selectors(selectors(fee: 0))
+  expect store.select(:total) == :cents(3)
 }
 
 test "trimming the cache forgets only the answers that nobody is subscribed to" {
-  var store = TillStore.new(Till { prices: [1, 2] })
-  _ = store.subscribe(:total, selectors())
-  _ = store.unsubscribe(store.subscribe(:price(0), selectors()))
+  var store = TillStore.new(Till { prices: [1, 2] }, selectors())
+  _ = store.subscribe(:total)
+  _ = store.unsubscribe(store.subscribe(:price(0)))
   store.trim_cache()
-  expect store.select(:total, selectors()) == :cents(3) and store.computations() == 2
-  expect store.select(:price(0), selectors()) == :cents(1) and store.computations() == 3
+  expect store.select(:total) == :cents(3) and store.computations() == 2
+  expect store.select(:price(0)) == :cents(1) and store.computations() == 3
 }
 
 fn set(take _reading: F64, reading: F64) -> Step<F64, ()> { Step { state: reading } }
@@ -45,32 +47,31 @@ fn inverse(reading: F64) -> F64 { 1.0 / reading }
 fn same_bits(a: F64, b: F64) -> Bool { a.bits() == b.bits() }
 
 test "a plain selector sees a change that == would hide" {
-  readings = plain(whole, same_bits)
-  var store = Store<F64, F64, (), F64, F64>.new(0.0)
-  expect same_bits(store.select((), readings), 0.0)
-  _ = store.dispatch(-0.0, set, readings)
-  expect same_bits(store.select((), readings), -0.0)
+  var store = Store<F64, F64, (), F64, F64>.new(0.0, plain(whole, same_bits))
+  expect same_bits(store.select(()), 0.0)
+  _ = store.dispatch(-0.0, set)
+  expect same_bits(store.select(()), -0.0)
 }
 
 test "a float can be an input, given a test for when two are the same" {
   inverses = memoised_by(whole, same_bits, inverse, same_bits)
-  var store = Store<F64, F64, (), F64, F64>.new(0.0)
-  expect store.select((), inverses) == F64.infinity()
-  _ = store.dispatch(0.0, set, inverses)
-  expect store.select((), inverses) == F64.infinity() and store.computations() == 1
-  _ = store.dispatch(-0.0, set, inverses)
-  expect store.select((), inverses) == -F64.infinity()
+  var store = Store<F64, F64, (), F64, F64>.new(0.0, inverses)
+  expect store.select(()) == F64.infinity()
+  _ = store.dispatch(0.0, set)
+  expect store.select(()) == F64.infinity() and store.computations() == 1
+  _ = store.dispatch(-0.0, set)
+  expect store.select(()) == -F64.infinity()
 }
 
 // Returns the answer after each reading. It's the reading itself, so it shows which input it's
 // from.
 fn answers(readings: [F64], take is_same_input: fn(F64, F64) -> Bool) -> List<F64> {
   latest = memoised_by(whole, is_same_input, as_is, same_bits)
-  var store = Store<F64, F64, (), F64, F64>.new(20.0)
-  _ = store.select((), latest)
+  var store = Store<F64, F64, (), F64, F64>.new(20.0, latest)
+  _ = store.select(())
   readings.map(reading => {
-    _ = store.dispatch(reading, set, latest)
-    store.select((), latest)
+    _ = store.dispatch(reading, set)
+    store.select(())
   })
 }
 

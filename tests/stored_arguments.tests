@@ -26,24 +26,23 @@ fn headers(way: Way, titles: [Str]) -> TextSelectors {
 
 test "columns that are put in another order are listed in that order" {
   way = each(Way.all)
-  name_first = headers(way, ["name", "age"])
-  age_first = headers(way, ["age", "name"])
-  var store = TextStore.new("people")
-  subscription = store.subscribe((), name_first)
-  expect store.select((), name_first) == "name,age"
+  var store = TextStore.new("people", headers(way, ["name", "age"]))
+  subscription = store.subscribe(())
+  expect store.select(()) == "name,age"
 
-  expect store.select((), age_first) == "age,name"
-  expect store.dispatch((), keep, age_first).notifications
+  expect store.replace_selectors(headers(way, ["age", "name"]))
     == [Notification { subscription, selector: (), previous: "name,age", value: "age,name" }]
-  expect store.dispatch((), keep, age_first).notifications == []
+  expect store.select(()) == "age,name"
+  expect store.dispatch((), keep).notifications == []
 }
 
 fn divided(state: F64, _selector: (), divisor: F64) -> F64 { state / divisor }
 
 test "dividing by a stored zero follows its sign" {
-  var store = Store<F64, (), (), F64, F64>.new(1.0)
-  expect store.select((), plain(divided(_, _, 0.0), are_equal)) == F64.infinity()
-  expect store.select((), plain(divided(_, _, -0.0), are_equal)) == -F64.infinity()
+  var store = Store<F64, (), (), F64, F64>.new(1.0, plain(divided(_, _, 0.0), are_equal))
+  expect store.select(()) == F64.infinity()
+  expect store.replace_selectors(plain(divided(_, _, -0.0), are_equal)) == []
+  expect store.select(()) == -F64.infinity()
   expect store.state() == 1.0 and store.log() == []
 }
 
@@ -97,19 +96,19 @@ test "answers and notifications follow the latest functions, whatever they're st
   later: List<Recipe>,
 ) {
   way = each(0..5)
-  var store = TextStore.new(""), heard = shown("", first.make())
-  subscription = store.subscribe((), showing(first.make())[way])
+  var store = TextStore.new("", showing(first.make())[way]), heard = shown("", first.make())
+  subscription = store.subscribe(())
   for recipe in later {
-    selectors = showing(recipe.make())[way]
     value = shown("", recipe.make())
-    expect store.select((), selectors) == value
-    expect store.dispatch((), keep, selectors).notifications
-      == if value == heard {
-        []
-      } else {
-        [Notification { subscription, selector: (), previous: heard, value }]
-      }
+    due = store.replace_selectors(showing(recipe.make())[way])
+    if value == heard {
+      expect due == []
+    } else {
+      expect due == [Notification { subscription, selector: (), previous: heard, value }]
+    }
 
+    expect store.select(()) == value
+    expect store.dispatch((), keep).notifications == []
     heard = value
   }
 }

@@ -2,14 +2,14 @@ import replay_store { Notification, Step, Store, Subscription, are_equal, memois
 import ./till { Action, Till, TillStore, reduce, selectors }
 
 fn notified(edit store: TillStore, take action: Action) -> List<Subscription> {
-  store.dispatch(action, reduce, selectors()).notifications.map(due => due.subscription)
+  store.dispatch(action, reduce).notifications.map(due => due.subscription)
 }
 
 test "a subscriber hears of its own part, and of no other" {
-  var store = TillStore.new(Till { prices: [1] })
-  total = store.subscribe(:total, selectors())
-  label = store.subscribe(:label, selectors())
-  expect store.dispatch(:ring_up(2), reduce, selectors()).notifications == [
+  var store = TillStore.new(Till { prices: [1] }, selectors())
+  total = store.subscribe(:total)
+  label = store.subscribe(:label)
+  expect store.dispatch(:ring_up(2), reduce).notifications == [
     Notification { subscription: total, selector: :total, previous: :cents(1), value: :cents(3) },
   ]
 
@@ -18,22 +18,22 @@ test "a subscriber hears of its own part, and of no other" {
 }
 
 test "a new input that gives the same answer notifies nobody" {
-  var store = TillStore.new(Till {})
-  _ = store.subscribe(:total, selectors())
+  var store = TillStore.new(Till {}, selectors())
+  _ = store.subscribe(:total)
   expect notified(edit store, :ring_up(0)) == [] and store.computations() == 2
 }
 
 test "subscribers to one selector share its computation" {
-  var store = TillStore.new(Till {})
-  subscriptions = List.filled_by(5, _ => store.subscribe(:total, selectors()))
+  var store = TillStore.new(Till {}, selectors())
+  subscriptions = List.filled_by(5, _ => store.subscribe(:total))
   expect notified(edit store, :ring_up(1)) == subscriptions and store.computations() == 2
 }
 
 test "unsubscribing silences one subscriber, and leaves the rest in order" {
-  var store = TillStore.new(Till {})
-  subscriptions = List.filled_by(4, _ => store.subscribe(:total, selectors()))
+  var store = TillStore.new(Till {}, selectors())
+  subscriptions = List.filled_by(4, _ => store.subscribe(:total))
   expect store.unsubscribe(subscriptions[0])
-  newest = store.subscribe(:total, selectors())
+  newest = store.subscribe(:total)
   expect not store.unsubscribe(subscriptions[0])
   expect notified(edit store, :ring_up(1)) == copy subscriptions[1..] + [newest]
 }
@@ -48,10 +48,10 @@ fn as_is(degrees: F64) -> F64 { degrees }
 // The test that calls this runs once for each way of making selectors that can read a float.
 fn heard(readings: [F64], take is_same: fn(F64, F64) -> Bool) -> List<(F64, F64)> {
   degrees = each(plain(whole, is_same), memoised_by(whole, same_bits, as_is, is_same))
-  var store = Store<F64, F64, (), F64, F64>.new(20.0)
-  _ = store.subscribe((), degrees)
+  var store = Store<F64, F64, (), F64, F64>.new(20.0, degrees)
+  _ = store.subscribe(())
   readings.flat_map(reading => {
-    store.dispatch(reading, set, degrees).notifications.map(due => (due.previous, due.value))
+    store.dispatch(reading, set).notifications.map(due => (due.previous, due.value))
   })
 }
 
