@@ -40,6 +40,10 @@ fn main() {
   _ = store.dispatch_through(0, (_, take at) => at + 1, bump)
   _ = trace("step drop an action")
   _ = store.dispatch_through(0, (_, take _at) => none, bump)
+  _ = trace("step replace the selectors")
+  _ = store.replace_selectors(selectors)
+  _ = trace("step ask for all 3")
+  for at in 0..3 { _ = store.select(at) }
   _ = trace("step trim 3 actions to 2")
   store.trim_log(2, bump)
   _ = trace("step trim those to none")
@@ -74,6 +78,8 @@ ask for both: 0 0 0 0 0
 ask twice for the third: 0 1 1 0 0
 change the other through middleware: 1 2 2 1 10
 drop an action: 0 0 0 0 0
+replace the selectors: 0 2 0 2 10
+ask for all 3: 0 1 0 1 0
 trim 3 actions to 2: 1 0 0 0 0
 trim those to none: 2 0 0 0 0
 END
