@@ -41,6 +41,10 @@ pub fn Cache.refresh(edit self, state: State, selector: Selector) {
     @is_sound(state) and @holds(selector, @selectors.fresh(state, selector))
   }
 
+  claim every other: Selector {
+    @has_answer(other) == ((old self).has_answer(other) or other == selector)
+  }
+
   // Only the first refresh of a selector after each change does anything.
   claim @is_checked(selector)
   claim every other: Selector {

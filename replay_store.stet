@@ -167,6 +167,16 @@ pub fn Store.replace_selectors(
   claim identical(@selectors(), old selectors) and identical(@history, old @history)
   claim are_in_order(result) and are_for(result, watches)
   claim every id: Int { @subscribers.watches.has(id) == watches.has(id) }
+  claim every id, before in watches {
+    identical(@subscribers.watches[id].selector, before.selector)
+  }
+
+  // Only the subscribers' answers are computed again, and the count goes on from where it was.
+  claim every selector: Selector {
+    @cache.has_answer(selector) == (old @subscribers).is_watched(selector)
+  }
+
+  claim 0 <= @computations() - (old self).computations() <= watches.size
 
   // This holds even if the old functions had left a stale answer.
   claim if @selectors().is_exact() {

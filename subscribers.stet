@@ -48,6 +48,13 @@ pub fn Subscribers.notify<Selector, Value, State, Input: Owned>(
 
   claim identical(cache.selectors, selectors)
   claim @next_id == old @next_id and every id: Int { @watches.has(id) == (old @watches).has(id) }
+  claim every id, before in old @watches { identical(@watches[id].selector, before.selector) }
+  claim 0 <= cache.computations - old cache.computations <= @watches.size
+  claim every selector: Selector {
+    cache.has_answer(selector)
+      == ((old cache).has_answer(selector) or (old self).is_watched(selector))
+  }
+
   claim are_in_order(result) and are_for(result, old @watches)
   claim if can_trust_cache {
     cache.is_sound(state)
@@ -61,6 +68,19 @@ pub fn Subscribers.notify<Selector, Value, State, Input: Owned>(
   for id, edit watch in @watches {
     invariant identical(cache.selectors, selectors)
     invariant if can_trust_cache { cache.is_sound(state) }
+    invariant 0 <= cache.computations - old cache.computations <= @watches.size - _rest.size()
+    invariant every other, before in old @watches {
+      identical(@watches[other].selector, before.selector)
+        and (_rest.has(other) or cache.has_answer(before.selector))
+    }
+
+    invariant every selector: Selector {
+      (if (old cache).has_answer(selector) { cache.has_answer(selector) })
+        and if cache.has_answer(selector) {
+          (old cache).has_answer(selector) or (old self).is_watched(selector)
+        }
+    }
+
     invariant are_for(due, old @watches)
     invariant every other in due { not _rest.has(other.subscription.id) }
     invariant every a in 0..due.size {
