@@ -1,6 +1,6 @@
 // Times each call on a large store. Build it first, since a run without that isn't optimized.
 
-import replay_store { Selectors, Step, Store, are_equal, memoised, replay, scope }
+import replay_store { Selectors, Step, Store, are_equal, memoised, plain, replay, scope }
 
 const cell_count = 1_000_000
 const subscriber_count = 100_000
@@ -47,6 +47,24 @@ fn time(name: Str, count: Int, run: fn(Int)) {
   )
 }
 
+fn price(_sheet: Sheet, item: Int, prices: Map<Int, F64>) -> F64 { prices[item] }
+
+// The calls should take as long with many stored prices as with few.
+fn time_stored(size: Int) {
+  var prices = Map<Int, F64>()
+  for item in 0..size { prices[item] = F64(item) }
+
+  var store = Store<Sheet, Action, Int, F64, F64>.new(
+    Sheet { cells: [] },
+    plain(price(_, _, prices), are_equal),
+  )
+  stored = "with {size.with_commas()} stored prices"
+  _ = store.subscribe(0)
+  time("select {stored}", 100_000, _ => _ = store.select(0))
+  time("dispatch {stored}", 100_000, at => _ = store.dispatch(:move_to(at), reduce))
+  time("subscribe {stored}", 100_000, _ => _ = store.subscribe(0))
+}
+
 fn main() {
   selectors: Selectors<Sheet, Query, Int, Input> = memoised(input_of, compute, are_equal)
   var store = Store<Sheet, Action, Query, Int, Input>.new(
@@ -68,6 +86,7 @@ fn main() {
   var subscriptions = List<replay_store.Subscription>()
   time("subscribe", subscriber_count, at => subscriptions.push(store.subscribe(:cell(at))))
   time("dispatch to 100,000 selectors", 100, at => _ = store.dispatch(:bump(at), reduce))
+  time("replace 100,000 selectors' functions", 100, _ => _ = store.replace_selectors(selectors))
   time("unsubscribe", subscriber_count, at => _ = store.unsubscribe(subscriptions[at]))
   time("trim the cache", 1, _ => store.trim_cache())
 
@@ -78,4 +97,6 @@ fn main() {
     at => _ = store.dispatch(:move_to(at), reduce),
   )
   time("the same, and all are notified", 100, at => _ = store.dispatch(:bump(at), reduce))
+
+  for size in [10, 100_000] { time_stored(size) }
 }
