@@ -157,8 +157,10 @@ fn after_calls(
     // Every kind of call keeps a log that replays.
     invariant store.replays(reduce)
 
-    // And none leaves a stale answer in the cache, unless the latest selectors hide a change.
+    // Only a replacement changes the selectors.
     invariant identical(store.selectors(), last_given(first, calls[..at]))
+
+    // And no call leaves a stale answer in the cache, unless the latest selectors hide a change.
     invariant if store.selectors().is_exact() { store.is_sound() }
 
     _ = make_call(edit store, call, reduce)
