@@ -4,12 +4,12 @@
 None.
 
 ## Rules that must always hold
-1. Replaying my log from its checkpoint gives exactly the state that I have now, however the log has
-   been trimmed.
-2. I get each effect once, from the dispatch that caused it. Replaying, trimming and replacing the
-   selector functions never issue one.
-3. After a dispatch or a replacement, I'm notified exactly when the part that I selected differs by my
-   own equality, and never after I've unsubscribed.
+1. Replaying my log from its checkpoint gives exactly the state that I have now, after any mix of
+   dispatches, groups, undos, redos and trims.
+2. I get each effect once, from the dispatch that caused it. Replaying, trimming, undoing, redoing and
+   replacing the selector functions never issue one.
+3. After a dispatch, an undo, a redo or a replacement, I'm notified exactly when the part that I
+   selected differs by my own equality, and never after I've unsubscribed.
 4. A scoped child changes only its own part of the state.
 5. `select` agrees with computing the answer afresh by the functions that I last gave the store,
    whatever they're stored with. Only my own `memoised_by` test can hide a change.
@@ -17,6 +17,11 @@ None.
    reducer saw it.
 7. The size of a stored argument adds nothing to the store's own cost of a dispatch, a select or a
    subscribe.
+8. Undo gives exactly the state that I had before that step, and redo exactly the state after it.
+   Neither ever stops in the middle of a step.
+9. A run of undos doesn't replay the whole log each time. For that the store keeps a few dozen more
+   copies of the state at most, and none until I first undo. A dispatch doesn't copy the state, and
+   asking for the counts doesn't get slower as the log grows.
 
 ## Other rules that a user would notice
 - A store keeps the functions that answer its selectors. For those alone, the owner has overruled the
@@ -26,9 +31,17 @@ None.
 - Middleware gives at most one action.
 - A reducer may be a closure, and passing the same one each time is the caller's duty.
 - A subscription is a plain id that belongs to the store that made it.
-- An action that reaches the reducer is logged even if it changes nothing.
-- Subscribing gives no notification. Each later dispatch or replacement gives a subscription at most
-  one, and they come in the order that the subscriptions were made.
+- An action that reaches the reducer is logged even if it changes nothing. It's one step, unless it's
+  in a group, and it discards all that could have been redone. Nothing else discards that.
+- The actions of an outermost group are one step, from its first action on. A group with no action
+  makes no step, and closing when none is open does nothing.
+- Undo and redo first close every open group, even if they then find no step. They never move the
+  checkpoint or run middleware.
+- A step that has lost any action to the checkpoint can't be undone, even if it's an open group that
+  gains more. A trim neither counts nor removes the actions that could be redone.
+- Subscribing gives no notification. Each later dispatch, undo, redo or replacement gives a
+  subscription at most one, and they come in the order that the subscriptions were made.
 - Unsubscribing doesn't take back a notification that has already been returned.
-- The equality is asked after every dispatch and replacement, even if nothing changed. So a value that
-  isn't equal to itself, such as a NaN under `are_equal`, is reported every time.
+- The equality is asked after every dispatch, replacement and step undone or redone, even if nothing
+  changed. So a value that isn't equal to itself, such as a NaN under `are_equal`, is reported every
+  time. An undo or a redo that finds no step asks nothing.
