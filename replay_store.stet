@@ -68,7 +68,8 @@ pub fn Store.state(self) -> read State { @history.state }
 // Returns the state that the log starts from.
 pub fn Store.checkpoint(self) -> read State { @history.checkpoint }
 
-// Returns the actions that have reached the reducer since the checkpoint, oldest first.
+// Returns the actions that have reached the reducer since the checkpoint and aren't undone, oldest
+// first.
 pub fn Store.log(self) -> [Action] { @history.log() }
 
 // Reduces the state by an action, logs the action, and works out who is due a notification.
@@ -144,6 +145,36 @@ pub fn Store.dispatch_through<State, Action, Selector, Value, Input, Effect: Own
   @dispatch(passed, reduce)
 }
 
+// Takes back the newest step, and returns the notifications that are due, as a dispatch would. It
+// returns none if there's no step. Pass the reducer that the actions were dispatched with.
+//
+// It issues no effect, so those that the step caused are the caller's to reverse.
+pub fn Store.undo<State, Action, Selector, Value, Input, Effect: Owned>(
+  edit self,
+  reduce: pure fn(take State, Action) -> Step<State, Effect> uses nothing,
+) -> List<Notification<Selector, Value>>? {
+  if not @history.undo(reduce) { return none }
+  @cache.note_change()
+  @subscribers.notify(@history.state, edit @cache)
+}
+
+// Puts back the step that was undone last, and returns the notifications that are due, or none if
+// there's no step. It runs no middleware and issues no effect.
+pub fn Store.redo<State, Action, Selector, Value, Input, Effect: Owned>(
+  edit self,
+  reduce: pure fn(take State, Action) -> Step<State, Effect> uses nothing,
+) -> List<Notification<Selector, Value>>? {
+  if not @history.redo(reduce) { return none }
+  @cache.note_change()
+  @subscribers.notify(@history.state, edit @cache)
+}
+
+// Returns how many steps can be undone.
+pub fn Store.undo_count(self) -> Int { @history.undo_count() }
+
+// Returns how many steps can be redone. The next action that reaches the reducer discards them.
+pub fn Store.redo_count(self) -> Int { @history.redo_count() }
+
 // Answers a selector for the current state, from the cache if its input hasn't changed. The answer
 // is a copy, so put a large one in a Frozen.
 pub fn Store.select(edit self, selector: Selector) -> Value {
@@ -191,8 +222,8 @@ pub fn Store.replace_selectors(
   @subscribers.notify(@history.state, edit @cache)
 }
 
-// Asks for a notification from each dispatch or replacement that changes a selector's answer. None
-// is due for the current answer, which `select` gives.
+// Asks for a notification from each dispatch, undo, redo or replacement that changes a selector's
+// answer. None is due for the current answer, which `select` gives.
 pub fn Store.subscribe(edit self, take selector: Selector) -> Subscription {
   claim identical(@history, old @history)
   claim (old self).watch(result) is none
@@ -231,7 +262,7 @@ pub fn Store.computations(self) -> Int { @cache.computations }
 
 // Shortens the log to its newest `keep` actions, by replaying the older ones onto the checkpoint.
 // Pass the reducer that they were dispatched with. This costs one reduction for each action that it
-// removes, so it can be called after every dispatch.
+// removes, so it can be called after every dispatch. A step that loses an action can't be undone.
 pub fn Store.trim_log<State, Action, Selector, Value, Input, Effect: Owned>(
   edit self,
   keep: Size,

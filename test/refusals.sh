@@ -60,6 +60,8 @@ for statement in \
   '_ = store.dispatch(1, ARG)' \
   '_ = store.dispatch_through(1, (_, take action) => action, ARG)' \
   'store.trim_log(0, ARG)' \
+  '_ = store.undo(ARG)' \
+  '_ = store.redo(ARG)' \
   '_ = replay(0, [1], ARG)' \
   '_ = add(0, 1).then(1, ARG)' \
   '_ = scope(edit parent.part, 1, ARG, effect => effect)'; do

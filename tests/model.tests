@@ -21,6 +21,8 @@ type Call =
   | trim_log(Few)
   | trim_cache
   | replace_selectors(Rules)
+  | undo
+  | redo
 
 fn is_same(a: Value, b: Value, is_loose: Bool) -> Bool {
   if is_loose and a is :cents(x) and b is :cents(y) { (x - y).abs() < 10 } else { a == b }
@@ -38,10 +40,16 @@ fn Rules.selectors(self) -> TillSelectors {
 
 data Listener { subscription: Subscription, query: Query, heard: Value, is_active: Bool = true }
 
+// A step that has been undone: its actions, and the state after each.
+data Undone { actions: List<Action>, states: List<Till> }
+
 data Model {
   states: List<Till> = [Till {}],
   actions: List<Action> = [],
   trimmed: Int = 0,
+  // How many actions each step has, oldest first.
+  step_sizes: List<Int> = [],
+  undone: List<Undone> = [],
   listeners: List<Listener> = [],
   rules: Rules,
 }
@@ -61,7 +69,34 @@ fn Model.dispatch(edit self, action: Action) -> (List<Effect>, List<Notification
   step = reduce(@state(), action)
   @states.push(step.state)
   @actions.push(action)
+  @step_sizes.push(1)
+  @undone.clear()
   (step.effects, @notify())
+}
+
+// A step can be undone if none of its actions has been trimmed.
+fn Model.undo_count(self) -> Int {
+  var count = 0
+  for at in 0..@step_sizes.size {
+    if @step_sizes[..at].sum() >= @trimmed { count += 1 }
+  }
+
+  count
+}
+
+fn Model.undo(edit self) -> List<Notification<Query, Value>>? {
+  if @undo_count() == 0 { return none }
+  left = @actions.size - @step_sizes.remove(@step_sizes.size - 1)
+  @undone.push(Undone { actions: @actions.split_off(left), states: @states.split_off(left + 1) })
+  @notify()
+}
+
+fn Model.redo(edit self) -> List<Notification<Query, Value>>? {
+  step = try @undone.pop()
+  @step_sizes.push(step.actions.size)
+  @actions.extend(step.actions)
+  @states.extend(step.states)
+  @notify()
 }
 
 fn Model.notify(edit self) -> List<Notification<Query, Value>> {
@@ -125,6 +160,8 @@ fn call_both(edit store: TillStore, edit model: Model, call: Call) {
       model.rules = rules
       expect store.replace_selectors(rules.selectors()) == model.notify()
     }
+    :undo => expect store.undo(reduce) == model.undo()
+    :redo => expect store.redo(reduce) == model.redo()
   }
 }
 
@@ -141,5 +178,6 @@ test "any series of calls agrees with the model" (
     expect store.checkpoint() == model.states[model.trimmed]
     expect store.log() == model.actions[model.trimmed..]
     expect replay(store.checkpoint(), store.log(), reduce) == store.state()
+    expect store.undo_count() == model.undo_count() and store.redo_count() == model.undone.size
   }
 }

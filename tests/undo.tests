@@ -1,0 +1,54 @@
+import replay_store { Step, Store, are_equal, memoised, plain }
+import ./counter { Counter, add, change, counts, part_of, parts, send }
+
+test "undo and redo move a step at a time, until a dispatch discards what could be redone" {
+  var store = Counter.new(0, parts())
+  mine = store.subscribe(:number)
+  send(edit store, [1, 2, 4])
+  expect store.undo(add) == [change(mine, 7, 3)] and store.log() == [1, 2]
+  expect store.undo(add) == [change(mine, 3, 1)] and counts(store) == (1, 2)
+  expect store.redo(add) == [change(mine, 1, 3)] and store.log() == [1, 2]
+
+  send(edit store, [10])
+  expect store.state() == 13 and store.log() == [1, 2, 10] and counts(store) == (3, 0)
+  expect store.redo(add) is none
+}
+
+fn as_is(number: Int) -> Int { number }
+fn is_close(heard: Int, current: Int) -> Bool { (heard - current).abs() < 5 }
+
+test "undo and redo notify by the user's equality, and leave no stale answer" {
+  var store = Counter.new(0, memoised(part_of, as_is, is_close))
+  mine = store.subscribe(:number)
+  expect store.dispatch(3, add).notifications == []
+  expect store.dispatch(4, add).notifications == [change(mine, 0, 7)]
+  expect store.undo(add) == [] and store.select(:number) == 3
+  expect store.undo(add) == [change(mine, 7, 0)]
+
+  expect store.unsubscribe(mine)
+  for _ in 0..2 { expect store.redo(add) == [] }
+  expect store.select(:number) == 7
+}
+
+test "a trim limits undo, and leaves what can be redone" {
+  var store = Counter.new(0, parts())
+  send(edit store, [1, 2, 4, 8])
+  expect store.undo(add) == []
+  store.trim_log(1, add)
+  expect store.checkpoint() == 3 and store.log() == [4] and counts(store) == (1, 1)
+  expect store.undo(add) == [] and store.undo(add) is none and store.state() == 3
+
+  for _ in 0..2 { expect store.redo(add) == [] }
+  expect store.checkpoint() == 3 and store.log() == [4, 8] and store.state() == 15
+}
+
+unique type Voucher { cents: Int }
+
+fn redeem(take total: Int, voucher: Voucher) -> Step<Int, Int> { add(total, voucher.cents) }
+
+test "an action that can't be copied can be undone and redone" {
+  var store = Store<Int, Voucher, counter.Part, Int, Int>.new(0, plain(part_of, are_equal))
+  _ = store.dispatch(Voucher { cents: 5 }, redeem)
+  expect store.undo(redeem) == [] and store.state() == 0
+  expect store.redo(redeem) == [] and store.state() == 5 and store.log()[0].cents == 5
+}
