@@ -1,5 +1,5 @@
-// The current state, and the log of actions that reproduces it. They're kept in a module of their
-// own so that nothing can change one without the other.
+// The current state, the log of actions that reproduces it, and the steps that those make up.
+// They're kept in a module of their own so that nothing can change one without the others.
 
 import ./replay_store { Step, replay, replayed }
 
@@ -12,16 +12,21 @@ pub type History<State: Owned + Copy, Action: Owned> {
   trimmed: Size = 0,
   // The log ends here. The actions from here on have been undone, and can be redone.
   end: Size = 0,
-} where trimmed <= end <= actions.size
+  // Whether each action is the first of its step. A step that loses any action to the checkpoint
+  // loses that one, so it's no longer found.
+  starts_step: List<Bool> = [],
+  pub readonly undo_count: Int = 0,
+  pub readonly redo_count: Int = 0,
+  pub readonly open_groups: Int = 0,
+  // Whether the outermost open group has had an action, so that the next one joins its step.
+  pub readonly is_mid_step: Bool = false,
+} where trimmed <= end <= actions.size and starts_step.size == actions.size
 
 pub fn History.new(take state: State) -> History<State, Action> {
   History { state, checkpoint: state }
 }
 
 pub fn History.log(self) -> [Action] { @actions[@trimmed..@end] }
-
-pub fn History.undo_count(self) -> Int { @end - @trimmed }
-pub fn History.redo_count(self) -> Int { @actions.size - @end }
 
 // Reduces the state by an action and logs it, and returns the reducer's effects.
 pub fn History.apply<State, Action, Effect: Owned>(
@@ -32,9 +37,26 @@ pub fn History.apply<State, Action, Effect: Owned>(
   Step { state, effects } = reduce(@state, action)
   @state = state
   @actions.truncate(@end)
+  @starts_step.truncate(@end)
+  @redo_count = 0
+
   @actions.push(action)
+  @starts_step.push(not @is_mid_step)
   @end += 1
+  if not @is_mid_step { @undo_count += 1 }
+  @is_mid_step = @open_groups > 0
   effects
+}
+
+pub fn History.open_group(edit self) { @open_groups += 1 }
+
+pub fn History.close_group(edit self) {
+  if @open_groups > 1 { @open_groups -= 1 } else { @close_every_group() }
+}
+
+fn History.close_every_group(edit self) {
+  @open_groups = 0
+  @is_mid_step = false
 }
 
 // Takes back the newest step. Returns false if there's none.
@@ -42,8 +64,13 @@ pub fn History.undo<State, Action, Effect: Owned>(
   edit self,
   reduce: pure fn(take State, Action) -> Step<State, Effect> uses nothing,
 ) -> Bool {
-  if @undo_count() == 0 { return false }
-  @end -= 1
+  @close_every_group()
+  if @undo_count == 0 { return false }
+  start = @starts_step[..@end].find_last_where(starts => starts)
+    else panic("a step that's counted is in the log")
+  @end = start
+  @undo_count -= 1
+  @redo_count += 1
   @state = replay(@checkpoint, @log(), reduce)
   true
 }
@@ -53,9 +80,14 @@ pub fn History.redo<State, Action, Effect: Owned>(
   edit self,
   reduce: pure fn(take State, Action) -> Step<State, Effect> uses nothing,
 ) -> Bool {
-  if @redo_count() == 0 { return false }
-  @state = reduce(@state, @actions[@end]).state
-  @end += 1
+  @close_every_group()
+  if @end == @actions.size { return false }
+  var next = @end + 1
+  while next < @actions.size and not @starts_step[next] { next += 1 }
+  @state = replay(@state, @actions[@end..next], reduce)
+  @end = next
+  @undo_count += 1
+  @redo_count -= 1
   true
 }
 
@@ -69,6 +101,7 @@ pub fn History.trim<State, Action, Effect: Owned>(
   if first_kept <= @trimmed { return }
   proof replays_in_two_parts(@checkpoint, @log(), first_kept - @trimmed, reduce)
   @checkpoint = replay(@checkpoint, @actions[@trimmed..first_kept], reduce)
+  @undo_count -= @starts_step[@trimmed..first_kept].count(starts => starts)
   @trimmed = first_kept
 
   // The actions that can be redone have to be shifted too, so they count towards a batch's size.
@@ -76,6 +109,7 @@ pub fn History.trim<State, Action, Effect: Owned>(
     @trimmed = 0
     @end = keep
     @actions.remove_range(0, first_kept)
+    @starts_step.remove_range(0, first_kept)
   }
 }
 

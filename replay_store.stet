@@ -145,8 +145,16 @@ pub fn Store.dispatch_through<State, Action, Selector, Value, Input, Effect: Own
   @dispatch(passed, reduce)
 }
 
-// Takes back the newest step, and returns the notifications that are due, as a dispatch would. It
-// returns none if there's no step. Pass the reducer that the actions were dispatched with.
+// Makes one step of all the actions that reach the reducer until this group is closed. Groups nest,
+// and only the outermost counts. Outside a group, each action is a step.
+pub fn Store.open_group(edit self) { @history.open_group() }
+
+// Closes the innermost open group, if there is one.
+pub fn Store.close_group(edit self) { @history.close_group() }
+
+// Closes every group, takes back the newest step, and returns the notifications that are due, as a
+// dispatch would. It returns none if there's no step. Pass the reducer that the actions were
+// dispatched with.
 //
 // It issues no effect, so those that the step caused are the caller's to reverse.
 pub fn Store.undo<State, Action, Selector, Value, Input, Effect: Owned>(
@@ -158,8 +166,8 @@ pub fn Store.undo<State, Action, Selector, Value, Input, Effect: Owned>(
   @subscribers.notify(@history.state, edit @cache)
 }
 
-// Puts back the step that was undone last, and returns the notifications that are due, or none if
-// there's no step. It runs no middleware and issues no effect.
+// Closes every group, puts back the step that was undone last, and returns the notifications that
+// are due, or none if there's no step. It runs no middleware and issues no effect.
 pub fn Store.redo<State, Action, Selector, Value, Input, Effect: Owned>(
   edit self,
   reduce: pure fn(take State, Action) -> Step<State, Effect> uses nothing,
@@ -169,11 +177,11 @@ pub fn Store.redo<State, Action, Selector, Value, Input, Effect: Owned>(
   @subscribers.notify(@history.state, edit @cache)
 }
 
-// Returns how many steps can be undone.
-pub fn Store.undo_count(self) -> Int { @history.undo_count() }
+// Returns how many steps can be undone. An open group counts once it has an action.
+pub fn Store.undo_count(self) -> Int { @history.undo_count }
 
 // Returns how many steps can be redone. The next action that reaches the reducer discards them.
-pub fn Store.redo_count(self) -> Int { @history.redo_count() }
+pub fn Store.redo_count(self) -> Int { @history.redo_count }
 
 // Answers a selector for the current state, from the cache if its input hasn't changed. The answer
 // is a copy, so put a large one in a Frozen.

@@ -1,6 +1,7 @@
 // Compares the store with a model that's written from the spec. The model has no cache and no
 // checkpoint: it keeps every action and state, and answers each query straight from the state.
 
+import random
 import replay_store { Notification, Subscription, are_equal, memoised, memoised_by, replay }
 import ./till {
   Action, Effect, Query, Till, TillSelectors, TillStore, Value, compute, input_of, reduce,
@@ -19,8 +20,11 @@ type Call =
   | subscribe(Query)
   | unsubscribe(Few)
   | trim_log(Few)
+  | trim_log_by(Few)
   | trim_cache
   | replace_selectors(Rules)
+  | open_group
+  | close_group
   | undo
   | redo
 
@@ -50,6 +54,8 @@ data Model {
   // How many actions each step has, oldest first.
   step_sizes: List<Int> = [],
   undone: List<Undone> = [],
+  // How many actions there were when each open group was opened, outermost first.
+  groups: List<Int> = [],
   listeners: List<Listener> = [],
   rules: Rules,
 }
@@ -68,8 +74,13 @@ fn Model.answer(self, query: Query) -> Value {
 fn Model.dispatch(edit self, action: Action) -> (List<Effect>, List<Notification<Query, Value>>) {
   step = reduce(@state(), action)
   @states.push(step.state)
+  if @groups.first() is some(opened_at) and opened_at < @actions.size {
+    @step_sizes[@step_sizes.size - 1] += 1
+  } else {
+    @step_sizes.push(1)
+  }
+
   @actions.push(action)
-  @step_sizes.push(1)
   @undone.clear()
   (step.effects, @notify())
 }
@@ -85,6 +96,7 @@ fn Model.undo_count(self) -> Int {
 }
 
 fn Model.undo(edit self) -> List<Notification<Query, Value>>? {
+  @groups.clear()
   if @undo_count() == 0 { return none }
   left = @actions.size - @step_sizes.remove(@step_sizes.size - 1)
   @undone.push(Undone { actions: @actions.split_off(left), states: @states.split_off(left + 1) })
@@ -92,6 +104,7 @@ fn Model.undo(edit self) -> List<Notification<Query, Value>>? {
 }
 
 fn Model.redo(edit self) -> List<Notification<Query, Value>>? {
+  @groups.clear()
   step = try @undone.pop()
   @step_sizes.push(step.actions.size)
   @actions.extend(step.actions)
@@ -155,14 +168,35 @@ fn call_both(edit store: TillStore, edit model: Model, call: Call) {
       store.trim_log(keep, reduce)
       model.trimmed = max(model.trimmed, model.actions.size - keep)
     }
+    :trim_log_by(count) => {
+      store.trim_log(max(store.log().size - count, 0), reduce)
+      model.trimmed = min(model.trimmed + count, model.actions.size)
+    }
     :trim_cache => store.trim_cache()
     :replace_selectors(rules) => {
       model.rules = rules
       expect store.replace_selectors(rules.selectors()) == model.notify()
     }
+    :open_group => {
+      store.open_group()
+      model.groups.push(model.actions.size)
+    }
+    :close_group => {
+      store.close_group()
+      model.groups.pop()
+    }
     :undo => expect store.undo(reduce) == model.undo()
     :redo => expect store.redo(reduce) == model.redo()
   }
+}
+
+fn call_and_compare(edit store: TillStore, edit model: Model, call: Call) {
+  call_both(edit store, edit model, call)
+  expect store.state() == model.state()
+  expect store.checkpoint() == model.states[model.trimmed]
+  expect store.log() == model.actions[model.trimmed..]
+  expect replay(store.checkpoint(), store.log(), reduce) == store.state()
+  expect store.undo_count() == model.undo_count() and store.redo_count() == model.undone.size
 }
 
 test "any series of calls agrees with the model" (
@@ -172,12 +206,30 @@ test "any series of calls agrees with the model" (
 ) {
   var store = TillStore.new(Till {}, rules.selectors()), model = Model { rules }
   for query in watched { call_both(edit store, edit model, :subscribe(query)) }
-  for call in calls {
-    call_both(edit store, edit model, call)
-    expect store.state() == model.state()
-    expect store.checkpoint() == model.states[model.trimmed]
-    expect store.log() == model.actions[model.trimmed..]
-    expect replay(store.checkpoint(), store.log(), reduce) == store.state()
-    expect store.undo_count() == model.undo_count() and store.redo_count() == model.undone.size
+  for call in calls { call_and_compare(edit store, edit model, call) }
+}
+
+// Generated series are short, and seldom undo far. These have runs of one call, as when a key is
+// held down, and each action leaves its mark on the state.
+test "a long session of drags, undos, redos and trims agrees with the model" (seed: u64) {
+  rules = Rules { has_fee: false, is_loose: true, has_input_test: false }
+  var store = TillStore.new(Till {}, rules.selectors()), model = Model { rules }
+  call_both(edit store, edit model, :subscribe(:total))
+
+  var rng = random.new(seed)
+  for _ in 0..40 {
+    kind = rng.below(11)
+    for _ in 0..=rng.below(if kind < 7 { 12 } else { 2 }) {
+      call: Call = match kind {
+        0..=2 => :dispatch(:ring_up(u8(rng.below(256))))
+        3 | 4 => :undo
+        5 | 6 => :redo
+        7 => :open_group
+        8 | 9 => :close_group
+        else => :trim_log_by(rng.below(6))
+      }
+
+      call_and_compare(edit store, edit model, call)
+    }
   }
 }

@@ -1,0 +1,108 @@
+import ./counter { Counter, add, change, counts, parts, send }
+
+test "nested groups are one step, which notifies only those whose part ends up different" {
+  var store = Counter.new(0, parts())
+  a = store.subscribe(:number)
+  _ = store.subscribe(:parity)
+  send(edit store, [10])
+  store.open_group()
+  expect store.dispatch(1, add).notifications.size == 2
+  store.open_group()
+  send(edit store, [2])
+  store.close_group()
+  send(edit store, [5])
+  store.close_group()
+  expect store.state() == 18 and counts(store) == (2, 0)
+
+  expect store.undo(add) == [change(a, 18, 10)] and store.log() == [10]
+  expect store.redo(add) == [change(a, 10, 18)] and store.log() == [10, 1, 2, 5]
+  expect store.undo(add) == [change(a, 18, 10)] and store.state() == 10
+}
+
+test "undo closes an open group, and tells no step from one that notifies nobody" {
+  var store = Counter.new(0, parts())
+  _ = store.subscribe(:number)
+  expect store.undo(add) is none
+  store.close_group()
+  store.open_group()
+  send(edit store, [5, -5])
+  expect counts(store) == (1, 0)
+  expect store.undo(add) == [] and store.log() == []
+
+  send(edit store, [1, 2])
+  expect counts(store) == (2, 0)
+}
+
+test "undo and redo close every group even if they find no step" {
+  var store = Counter.new(0, parts())
+  for _ in 0..2 { store.open_group() }
+  expect (if each(true, false) { store.undo(add) } else { store.redo(add) }) is none
+  send(edit store, [1, 2])
+  expect counts(store) == (2, 0)
+}
+
+fn double(_number: Int, take action: Int) -> Int? {
+  if action == 0 { none } else { 2 * action }
+}
+
+test "only an action that reaches the reducer discards what could be redone" {
+  var store = Counter.new(0, parts())
+  expect store.dispatch_through(3, double, add)?.effects == [6]
+  expect store.undo(add) == []
+
+  expect store.dispatch_through(0, double, add) is none
+  store.open_group()
+  store.close_group()
+  expect store.replace_selectors(parts()) == []
+  store.trim_log(0, add)
+  expect counts(store) == (0, 1)
+  expect store.redo(add) == [] and store.state() == 6 and store.log() == [6]
+
+  expect store.undo(add) == []
+  send(edit store, [0])
+  expect counts(store) == (1, 0)
+}
+
+test "a step that has lost an action to the checkpoint can't be undone" {
+  var store = Counter.new(0, parts())
+  send(edit store, [1])
+  store.open_group()
+  send(edit store, [2, 4, 8])
+  store.close_group()
+  send(edit store, [16])
+
+  store.trim_log(4, add)
+  expect counts(store) == (2, 0)
+  store.trim_log(3, add)
+  expect store.checkpoint() == 3 and store.log() == [4, 8, 16] and counts(store) == (1, 0)
+  expect store.undo(add) == [] and store.state() == 15
+  expect store.undo(add) is none
+
+  store.trim_log(0, add)
+  expect store.checkpoint() == 15
+  expect store.redo(add) == [] and store.state() == 31 and store.log() == [16]
+  expect store.undo(add) == [] and store.state() == 15
+}
+
+test "nor can an open group that has lost an action, with whatever it gains later" {
+  var store = Counter.new(0, parts())
+  store.open_group()
+  send(edit store, [1, 2])
+  store.trim_log(0, add)
+  send(edit store, [4])
+  store.close_group()
+  expect store.state() == 7 and store.log() == [4] and counts(store) == (0, 0)
+
+  send(edit store, [8])
+  expect store.undo(add) == [] and store.state() == 7
+}
+
+test "a group that's trimmed before its first action has lost nothing" {
+  var store = Counter.new(0, parts())
+  send(edit store, [1])
+  store.open_group()
+  store.trim_log(0, add)
+  expect counts(store) == (0, 0)
+  send(edit store, [2, 4])
+  expect store.undo(add) == [] and store.state() == 1
+}
