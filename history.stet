@@ -36,9 +36,11 @@ pub fn History.apply<State, Action, Effect: Owned>(
 ) -> List<Effect> {
   Step { state, effects } = reduce(@state, action)
   @state = state
-  @actions.truncate(@end)
-  @starts_step.truncate(@end)
-  @redo_count = 0
+  if @end < @actions.size {
+    @actions.truncate(@end)
+    @starts_step.truncate(@end)
+    @redo_count = 0
+  }
 
   @actions.push(action)
   @starts_step.push(not @is_mid_step)
