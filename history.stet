@@ -2,6 +2,7 @@
 // They're kept in a module of their own so that nothing can change one without the others.
 
 import ./replay_store { Step, replay, replayed }
+import ./snapshots { Snapshots }
 
 pub type History<State: Owned + Copy, Action: Owned> {
   pub readonly state: State,
@@ -20,10 +21,11 @@ pub type History<State: Owned + Copy, Action: Owned> {
   pub readonly open_groups: Int = 0,
   // Whether the outermost open group has had an action, so that the next one joins its step.
   pub readonly is_mid_step: Bool = false,
+  snapshots: Snapshots<State>,
 } where trimmed <= end <= actions.size and starts_step.size == actions.size
 
 pub fn History.new(take state: State) -> History<State, Action> {
-  History { state, checkpoint: state }
+  History { state, checkpoint: state, snapshots: Snapshots.new() }
 }
 
 pub fn History.log(self) -> [Action] { @actions[@trimmed..@end] }
@@ -70,10 +72,10 @@ pub fn History.undo<State, Action, Effect: Owned>(
   if @undo_count == 0 { return false }
   start = @starts_step[..@end].find_last_where(starts => starts)
     else panic("a step that's counted is in the log")
+  @state = @snapshots.rewind(@checkpoint, @actions[..start], @trimmed, @end - start, reduce)
   @end = start
   @undo_count -= 1
   @redo_count += 1
-  @state = replay(@checkpoint, @log(), reduce)
   true
 }
 
@@ -105,6 +107,7 @@ pub fn History.trim<State, Action, Effect: Owned>(
   @checkpoint = replay(@checkpoint, @actions[@trimmed..first_kept], reduce)
   @undo_count -= @starts_step[@trimmed..first_kept].count(starts => starts)
   @trimmed = first_kept
+  @snapshots.drop_through(first_kept)
 
   // The actions that can be redone have to be shifted too, so they count towards a batch's size.
   if first_kept >= @actions.size - first_kept {
@@ -112,6 +115,9 @@ pub fn History.trim<State, Action, Effect: Owned>(
     @end = keep
     @actions.remove_range(0, first_kept)
     @starts_step.remove_range(0, first_kept)
+
+    // Their positions have moved. Making them again replays no more actions than were just removed.
+    @snapshots = Snapshots.new()
   }
 }
 

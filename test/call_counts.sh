@@ -48,6 +48,17 @@ fn main() {
   store.trim_log(2, bump)
   _ = trace("step trim those to none")
   store.trim_log(0, bump)
+
+  _ = trace("step find nothing to undo or redo")
+  _ = (store.undo(bump), store.redo(bump))
+  _ = trace("step dispatch a group of 3")
+  store.open_group()
+  for _ in 0..3 { _ = store.dispatch(0, bump) }
+  store.close_group()
+  _ = trace("step undo it")
+  _ = store.undo(bump)
+  _ = trace("step redo it")
+  _ = store.redo(bump)
 }
 END
 
@@ -82,4 +93,8 @@ replace the selectors: 0 2 0 2 10
 ask for all 3: 0 1 0 1 0
 trim 3 actions to 2: 1 0 0 0 0
 trim those to none: 2 0 0 0 0
+find nothing to undo or redo: 0 0 0 0 0
+dispatch a group of 3: 3 6 6 3 30
+undo it: 0 2 2 1 10
+redo it: 3 2 2 1 10
 END

@@ -46,6 +46,8 @@ fn make_every_call<Input: Owned>(selectors: Selectors<Int, Int, F64, Input>) {
   started = Clock.monotonic()
   repeat("a cached select", started, _ => _ = store.select(0))
   repeat("unsubscribe", started, _ => _ = store.unsubscribe(store.subscribe(0)))
+  repeat("undo", started, _ => _ = store.undo(add))
+  repeat("redo", started, _ => _ = store.redo(add))
   repeat("trim_log", started, at => store.trim_log(size - at, add))
   repeat("trim_cache", started, _ => store.trim_cache())
 }

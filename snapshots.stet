@@ -1,0 +1,57 @@
+// Copies of earlier states, which spare an undo from replaying the whole log.
+//
+// They're close together just behind the state that the last undo went back to, and the gaps double
+// from there. A position is kept while it's less than twice its lowest set bit behind, so there's
+// at most one for each bit: 20 for a million actions. Undoing all of those reduces each about 10
+// times.
+
+import ./replay_store { Step }
+
+// They're in order, and none is past the end of the log, so a dispatch never has to discard one.
+pub type Snapshots<State: Owned + Copy> { pub readonly saved: List<Snapshot<State>> = [] }
+
+// The state after the first `at` actions in the history's list.
+pub data Snapshot<State> { at: Size, state: State }
+
+pub fn Snapshots.new() -> Snapshots<State> { Snapshots {} }
+
+// Returns the state after `actions`, of which the checkpoint includes the first `trimmed`. It
+// starts from the latest snapshot that it can, and saves more on the way. Those are at least
+// `step_size` apart, since undoing a long drag would otherwise copy the state many times.
+pub fn Snapshots.rewind<State, Action, Effect: Owned>(
+  edit self,
+  checkpoint: State,
+  actions: [Action],
+  trimmed: Size,
+  step_size: Size,
+  reduce: pure fn(take State, Action) -> Step<State, Effect> uses nothing,
+) -> State {
+  target = actions.size
+  @saved.retain(snapshot => is_worth_keeping(snapshot.at, target))
+  var (at, state) = if @saved.last() is some(latest) {
+    (latest.at, latest.state)
+  } else {
+    (trimmed, checkpoint)
+  }
+
+  while at < target {
+    state = reduce(state, actions[at]).state
+    at += 1
+    if is_worth_keeping(at, target) and lowest_bit(at) >= step_size {
+      @saved.push(Snapshot { at, state })
+    }
+  }
+
+  state
+}
+
+// Frees the snapshots that the checkpoint has reached.
+pub fn Snapshots.drop_through(edit self, at: Size) { @saved.retain(snapshot => snapshot.at > at) }
+
+// The factor of two keeps those on both sides of a round position, so that undoing and redoing
+// back and forth across it doesn't replay the long gap before it each time.
+fn is_worth_keeping(at: Size, target: Size) -> Bool {
+  at <= target and (target - at) / 2 < lowest_bit(at)
+}
+
+fn lowest_bit(at: Size) -> Int { at & -at }
