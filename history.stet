@@ -23,6 +23,12 @@ pub type History<State: Owned + Copy, Action: Owned> {
   pub readonly is_mid_step: Bool = false,
   snapshots: Snapshots<State>,
 } where trimmed <= end <= actions.size and starts_step.size == actions.size
+  claim @undo_count == @starts_step[@trimmed..@end].count(starts => starts)
+  claim @redo_count == @starts_step[@end..].count(starts => starts)
+
+  // The log never ends in the middle of a step.
+  claim @end == @actions.size or (@starts_step[@end] and not @is_mid_step)
+  claim @open_groups >= 0 and if @is_mid_step { @open_groups > 0 }
 
 pub fn History.new(take state: State) -> History<State, Action> {
   History { state, checkpoint: state, snapshots: Snapshots.new() }
@@ -70,8 +76,9 @@ pub fn History.undo<State, Action, Effect: Owned>(
 ) -> Bool {
   @close_every_group()
   if @undo_count == 0 { return false }
-  start = @starts_step[..@end].find_last_where(starts => starts)
+  in_log = @starts_step[@trimmed..@end].find_last_where(starts => starts)
     else panic("a step that's counted is in the log")
+  start = @trimmed + in_log
   @state = @snapshots.rewind(@checkpoint, @actions[..start], @trimmed, @end - start, reduce)
   @end = start
   @undo_count -= 1
@@ -105,7 +112,12 @@ pub fn History.trim<State, Action, Effect: Owned>(
   if first_kept <= @trimmed { return }
   proof replays_in_two_parts(@checkpoint, @log(), first_kept - @trimmed, reduce)
   @checkpoint = replay(@checkpoint, @actions[@trimmed..first_kept], reduce)
-  @undo_count -= @starts_step[@trimmed..first_kept].count(starts => starts)
+  for at in @trimmed..first_kept {
+    invariant @undo_count == @starts_step[at..@end].count(starts => starts)
+
+    if @starts_step[at] { @undo_count -= 1 }
+  }
+
   @trimmed = first_kept
   @snapshots.drop_through(first_kept)
 
