@@ -21,7 +21,7 @@ pub type History<State: Owned + Copy, Action: Owned> {
   pub readonly open_groups: Int = 0,
   // Whether the outermost open group has had an action, so that the next one joins its step.
   pub readonly is_mid_step: Bool = false,
-  snapshots: Snapshots<State>,
+  pub readonly snapshots: Snapshots<State>,
 } where trimmed <= end <= actions.size and starts_step.size == actions.size
   claim @undo_count == @starts_step[@trimmed..@end].count(starts => starts)
   claim @redo_count == @starts_step[@end..].count(starts => starts)
@@ -29,6 +29,7 @@ pub type History<State: Owned + Copy, Action: Owned> {
   // The log never ends in the middle of a step.
   claim @end == @actions.size or (@starts_step[@end] and not @is_mid_step)
   claim @open_groups >= 0 and if @is_mid_step { @open_groups > 0 }
+  claim every snapshot in @snapshots.saved { @trimmed <= snapshot.at <= @end }
 
 pub fn History.new(take state: State) -> History<State, Action> {
   History { state, checkpoint: state, snapshots: Snapshots.new() }
@@ -42,6 +43,8 @@ pub fn History.apply<State, Action, Effect: Owned>(
   take action: Action,
   reduce: pure fn(take State, Action) -> Step<State, Effect> uses nothing,
 ) -> List<Effect> {
+  claim if (old self).remembers(reduce) { @remembers(reduce) }
+
   Step { state, effects } = reduce(@state, action)
   @state = state
   if @end < @actions.size {
@@ -74,6 +77,8 @@ pub fn History.undo<State, Action, Effect: Owned>(
   edit self,
   reduce: pure fn(take State, Action) -> Step<State, Effect> uses nothing,
 ) -> Bool {
+  claim if (old self).remembers(reduce) { @remembers(reduce) }
+
   @close_every_group()
   if @undo_count == 0 { return false }
   in_log = @starts_step[@trimmed..@end].find_last_where(starts => starts)
@@ -91,10 +96,13 @@ pub fn History.redo<State, Action, Effect: Owned>(
   edit self,
   reduce: pure fn(take State, Action) -> Step<State, Effect> uses nothing,
 ) -> Bool {
+  claim if (old self).remembers(reduce) { @remembers(reduce) }
+
   @close_every_group()
   if @end == @actions.size { return false }
   var next = @end + 1
   while next < @actions.size and not @starts_step[next] { next += 1 }
+  proof replays_in_two_parts(@checkpoint, @actions[@trimmed..next], @end - @trimmed, reduce)
   @state = replay(@state, @actions[@end..next], reduce)
   @end = next
   @undo_count += 1
@@ -108,9 +116,33 @@ pub fn History.trim<State, Action, Effect: Owned>(
   keep: Size,
   reduce: pure fn(take State, Action) -> Step<State, Effect> uses nothing,
 ) {
+  claim if (old self).remembers(reduce) { @remembers(reduce) }
+
   first_kept = @end - keep
   if first_kept <= @trimmed { return }
   proof replays_in_two_parts(@checkpoint, @log(), first_kept - @trimmed, reduce)
+  prove every snapshot in @snapshots.saved {
+    if snapshot.at > first_kept {
+      identical(
+        replayed(@checkpoint, @actions[@trimmed..snapshot.at], reduce),
+        replayed(
+          replayed(@checkpoint, @actions[@trimmed..first_kept], reduce),
+          @actions[first_kept..snapshot.at],
+          reduce,
+        ),
+      )
+    }
+  } by {
+    if snapshot.at > first_kept {
+      replays_in_two_parts(
+        @checkpoint,
+        @actions[@trimmed..snapshot.at],
+        first_kept - @trimmed,
+        reduce,
+      )
+    }
+  }
+
   @checkpoint = replay(@checkpoint, @actions[@trimmed..first_kept], reduce)
   for at in @trimmed..first_kept {
     invariant @undo_count == @starts_step[at..@end].count(starts => starts)
@@ -133,7 +165,19 @@ pub fn History.trim<State, Action, Effect: Owned>(
   }
 }
 
-proof fn replays_in_two_parts<State: Owned + Copy, Action, Effect: Owned>(
+// Returns the actions that could be redone, in the order that they were dispatched.
+pub spec fn History.undone(self) -> [Action] { @actions[@end..] }
+
+// Whether the state and every snapshot are what the log leads to.
+pub spec fn History.remembers<State, Action, Effect: Owned>(
+  self,
+  reduce: pure fn(take State, Action) -> Step<State, Effect> uses nothing,
+) -> Bool {
+  identical(@state, replayed(@checkpoint, @log(), reduce))
+    and @snapshots.are_true(@checkpoint, @actions[..@end], @trimmed, reduce)
+}
+
+pub proof fn replays_in_two_parts<State: Owned + Copy, Action, Effect: Owned>(
   start: State,
   actions: [Action],
   at: Int,

@@ -4,6 +4,7 @@
 // look their answers up in tables, and each law is proved for every table. A run calls a function
 // on finitely many arguments, so some table stands for any pure function that a user might write.
 
+import ./history { replays_in_two_parts }
 import ./replay_store {
   Outcome, Selectors, Step, Store, Subscription, memoised, memoised_by, plain, replay, replayed,
   scope,
@@ -102,6 +103,10 @@ pub type Call =
   | unsubscribe(Subscription)
   | trim_log(Size)
   | trim_cache
+  | open_group
+  | close_group
+  | undo
+  | redo
 
 // The selectors that a store was made with, or else those of the last replacement.
 fn last_given(first: AnySelectors, calls: [Call]) -> AnySelectors {
@@ -112,7 +117,8 @@ fn last_given(first: AnySelectors, calls: [Call]) -> AnySelectors {
   first
 }
 
-// Makes one call, and returns its outcome if it dispatched an action or replaced the selectors.
+// Makes one call, and returns its outcome if it dispatched an action, replaced the selectors, or
+// undid or redid a step.
 fn make_call(
   edit store: AnyStore,
   call: Call,
@@ -135,6 +141,10 @@ fn make_call(
     :unsubscribe(subscription) => _ = store.unsubscribe(subscription)
     :trim_log(keep) => store.trim_log(keep, reduce)
     :trim_cache => store.trim_cache()
+    :open_group => store.open_group()
+    :close_group => store.close_group()
+    :undo => return Outcome { effects: [], notifications: try store.undo(reduce) }
+    :redo => return Outcome { effects: [], notifications: try store.redo(reduce) }
   }
 
   none
@@ -155,7 +165,7 @@ fn after_calls(
   var store = AnyStore.new(start, first)
   for at, call in calls {
     // Every kind of call keeps a log that replays.
-    invariant store.replays(reduce)
+    invariant store.remembers(reduce)
 
     // Only a replacement changes the selectors.
     invariant identical(store.selectors(), last_given(first, calls[..at]))
@@ -210,24 +220,43 @@ fn follows_its_actions(
 ) -> Bool {
   claim result
 
-  var store = AnyStore.new(start, first), actions = List<Int>()
+  // The first `done` actions are in force, and the rest have been undone.
+  var store = AnyStore.new(start, first), actions = List<Int>(), done = 0
   for call in calls {
-    invariant store.state() == replayed(start, actions, reduce)
+    invariant store.remembers(reduce) and store.log().size <= done <= actions.size
+    invariant store.log() == actions[done - store.log().size..done]
+    invariant store.undone() == actions[done..]
+    invariant store.checkpoint() == replayed(start, actions[..done - store.log().size], reduce)
 
+    logged = store.log().size
     action = action_of(call, store.state())
     var effects = action.map(reduced => reduce(store.state(), reduced).effects)
-    if call is :replace_selectors(_) { effects = List<Int>() }
+    if call is :replace_selectors(_)
+        or (call is :undo and store.undo_count() > 0)
+        or (call is :redo and store.redo_count() > 0) {
+      effects = List<Int>()
+    }
+
     outcome = make_call(edit store, call, reduce)
-    if outcome.map(done => done.effects) != effects { return false }
-    if action is some(reduced) { actions.push(reduced) }
+    if outcome.map(made => made.effects) != effects { return false }
+    if action is some(reduced) {
+      actions.truncate(done)
+      actions.push(reduced)
+      done += 1
+    } else if call is :undo | :redo {
+      done += store.log().size - logged
+    } else if call is :trim_log(_) {
+      proof replays_in_two_parts(start, actions[..done - store.log().size], done - logged, reduce)
+    }
   }
 
-  store.state() == replay(start, actions, reduce)
+  proof replays_in_two_parts(start, actions[..done], done - store.log().size, reduce)
+  store.state() == replay(start, actions[..done], reduce)
 }
 
-// Whatever calls have been made, the state is what all the actions that reached the reducer lead to
-// from the starting state, even those that have been trimmed. Each call returns the effects of its
-// own action, and no others.
+// Whatever calls have been made, the state is what all the actions that reached the reducer and
+// aren't undone lead to from the starting state, even those that have been trimmed. Each call
+// returns the effects of its own action, and no others.
 pub fn only_actions_change_the_state(
   start: Int,
   first: AnySelectors,

@@ -34,6 +34,9 @@ pub type Store<State: Owned + Copy, Action: Owned, Selector: Key + Owned + Copy,
     identical(@selectors(), (old self).selectors())
   }
 
+  // Only an undo keeps a copy of the state.
+  claim every pub method except [undo] { @snapshot_count() <= (old self).snapshot_count() }
+
 // A store never gives out the same id twice. It means nothing to another store.
 pub data Subscription { id: Int }
 
@@ -59,6 +62,7 @@ pub fn Store.new(
   claim identical(result.state(), old state) and identical(result.checkpoint(), old state)
   claim result.log().size == 0 and result.is_sound()
   claim result.subscribers.watches.size == 0 and identical(result.selectors(), old selectors)
+  claim result.undo_count() == 0 and result.redo_count() == 0 and result.snapshot_count() == 0
 
   Store { history: History.new(state), cache: Cache.new(selectors), subscribers: Subscribers.new() }
 }
@@ -83,9 +87,10 @@ pub fn Store.dispatch<State, Action, Selector, Value, Input, Effect: Owned>(
   spec selectors = (old self).selectors()
 
   claim identical(@state(), step.state) and identical(result.effects, step.effects)
-  claim identical(@log(), (old self).log() + [old action])
+  claim identical(@log(), (old self).log() + [old action]) and @undone().size == 0
   claim identical(@checkpoint(), (old self).checkpoint())
   claim if (old self).replays(reduce) { @replays(reduce) }
+  claim if (old self).remembers(reduce) { @remembers(reduce) }
   claim are_in_order(result.notifications) and are_for(result.notifications, watches)
   claim every id: Int { @subscribers.watches.has(id) == watches.has(id) }
   claim if (old self).is_sound() and selectors.is_exact() {
@@ -117,11 +122,13 @@ pub fn Store.dispatch_through<State, Action, Selector, Value, Input, Effect: Own
   spec selectors = (old self).selectors()
 
   claim if (old self).replays(reduce) { @replays(reduce) }
+  claim if (old self).remembers(reduce) { @remembers(reduce) }
   claim if result is none { identical(self, old self) }
   claim identical(@checkpoint(), (old self).checkpoint())
   claim if middleware((old self).state(), old action) is some(chosen) {
     result is some(outcome)
       and identical(@log(), (old self).log() + [chosen])
+      and @undone().size == 0
       and identical(@state(), reduce((old self).state(), chosen).state)
       and identical(outcome.effects, reduce((old self).state(), chosen).effects)
   } else {
@@ -161,6 +168,29 @@ pub fn Store.undo<State, Action, Selector, Value, Input, Effect: Owned>(
   edit self,
   reduce: pure fn(take State, Action) -> Step<State, Effect> uses nothing,
 ) -> List<Notification<Selector, Value>>? {
+  spec watches = old @subscribers.watches
+  spec selectors = (old self).selectors()
+
+  claim (result is none) == ((old self).undo_count() == 0)
+  claim if result is none {
+    identical(self, Store { ..old self, history: @history })
+      and identical(@state(), (old self).state())
+      and @log().size == (old self).log().size
+  }
+
+  claim identical(@checkpoint(), (old self).checkpoint())
+  claim identical(@log() + @undone(), (old self).log() + (old self).undone())
+  claim if (old self).remembers(reduce) { @remembers(reduce) and @replays(reduce) }
+  claim if result is some(due) { are_in_order(due) and are_for(due, watches) }
+  claim every id: Int { @subscribers.watches.has(id) == watches.has(id) }
+  claim if result is some(notifications) and (old self).is_sound() and selectors.is_exact() {
+    @is_sound()
+      and (every id, before in watches {
+        is_served(id, before, @subscribers.watches[id], notifications, @state(), selectors)
+      })
+      and every due in notifications { is_due(due, watches, @state(), selectors) }
+  }
+
   if not @history.undo(reduce) { return none }
   @cache.note_change()
   @subscribers.notify(@history.state, edit @cache)
@@ -172,6 +202,29 @@ pub fn Store.redo<State, Action, Selector, Value, Input, Effect: Owned>(
   edit self,
   reduce: pure fn(take State, Action) -> Step<State, Effect> uses nothing,
 ) -> List<Notification<Selector, Value>>? {
+  spec watches = old @subscribers.watches
+  spec selectors = (old self).selectors()
+
+  claim (result is none) == ((old self).redo_count() == 0)
+  claim if result is none {
+    identical(self, Store { ..old self, history: @history })
+      and identical(@state(), (old self).state())
+      and @log().size == (old self).log().size
+  }
+
+  claim identical(@checkpoint(), (old self).checkpoint())
+  claim identical(@log() + @undone(), (old self).log() + (old self).undone())
+  claim if (old self).remembers(reduce) { @remembers(reduce) and @replays(reduce) }
+  claim if result is some(due) { are_in_order(due) and are_for(due, watches) }
+  claim every id: Int { @subscribers.watches.has(id) == watches.has(id) }
+  claim if result is some(notifications) and (old self).is_sound() and selectors.is_exact() {
+    @is_sound()
+      and (every id, before in watches {
+        is_served(id, before, @subscribers.watches[id], notifications, @state(), selectors)
+      })
+      and every due in notifications { is_due(due, watches, @state(), selectors) }
+  }
+
   if not @history.redo(reduce) { return none }
   @cache.note_change()
   @subscribers.notify(@history.state, edit @cache)
@@ -281,8 +334,10 @@ pub fn Store.trim_log<State, Action, Selector, Value, Input, Effect: Owned>(
   claim identical(self, Store { ..old self, history: @history })
   claim identical(@state(), (old self).state())
   claim identical(@log(), (old self).log().last_items(keep))
+  claim identical(@undone(), (old self).undone())
   claim identical(@checkpoint(), replayed((old self).checkpoint(), removed, reduce))
   claim if (old self).replays(reduce) { @replays(reduce) }
+  claim if (old self).remembers(reduce) { @remembers(reduce) }
 
   @history.trim(keep, reduce)
 }
@@ -307,6 +362,20 @@ pub spec fn Store.replays<State, Action, Selector, Value, Input, Effect: Owned>(
 ) -> Bool {
   identical(@state(), replayed(@checkpoint(), @log(), reduce))
 }
+
+// Whether the log replays, and each copy of the state that's kept for undo is what the log led to
+// at that point. That's true of a new store, and every call with the same reducer keeps it true.
+pub spec fn Store.remembers<State, Action, Selector, Value, Input, Effect: Owned>(
+  self,
+  reduce: pure fn(take State, Action) -> Step<State, Effect> uses nothing,
+) -> Bool {
+  @history.remembers(reduce)
+}
+
+// The actions that could be redone, in the order that they were dispatched.
+pub spec fn Store.undone(self) -> [Action] { @history.undone() }
+
+spec fn Store.snapshot_count(self) -> Int { @history.snapshots.saved.size }
 
 // The functions that the store was last given.
 pub spec fn Store.selectors(self) -> Selectors<State, Selector, Value, Input> { @cache.selectors }

@@ -5,7 +5,7 @@
 // at most one for each bit: 20 for a million actions. Undoing all of those reduces each about 10
 // times.
 
-import ./replay_store { Step }
+import ./replay_store { Step, replayed }
 
 // They're in order, and none is past the end of the log, so a dispatch never has to discard one.
 pub type Snapshots<State: Owned + Copy> { pub readonly saved: List<Snapshot<State>> = [] }
@@ -26,6 +26,15 @@ pub fn Snapshots.rewind<State, Action, Effect: Owned>(
   step_size: Size,
   reduce: pure fn(take State, Action) -> Step<State, Effect> uses nothing,
 ) -> State {
+  spec can_trust =
+    trimmed <= actions.size and (old self).are_true(checkpoint, actions, trimmed, reduce)
+
+  claim every snapshot in @saved { snapshot.at <= actions.size }
+  claim if can_trust {
+    identical(result, replayed(checkpoint, actions[trimmed..], reduce))
+      and @are_true(checkpoint, actions, trimmed, reduce)
+  }
+
   target = actions.size
   @saved.retain(snapshot => is_worth_keeping(snapshot.at, target))
   var (at, state) = if @saved.last() is some(latest) {
@@ -35,6 +44,13 @@ pub fn Snapshots.rewind<State, Action, Effect: Owned>(
   }
 
   while at < target {
+    invariant every snapshot in @saved { snapshot.at <= target }
+    invariant if can_trust {
+      trimmed <= at <= target
+        and identical(state, replayed(checkpoint, actions[trimmed..at], reduce))
+        and @are_true(checkpoint, actions, trimmed, reduce)
+    }
+
     state = reduce(state, actions[at]).state
     at += 1
     if is_worth_keeping(at, target) and lowest_bit(at) >= step_size {
@@ -47,6 +63,22 @@ pub fn Snapshots.rewind<State, Action, Effect: Owned>(
 
 // Frees the snapshots that the checkpoint has reached.
 pub fn Snapshots.drop_through(edit self, at: Size) { @saved.retain(snapshot => snapshot.at > at) }
+
+// Whether each snapshot within these actions is the state that they lead to by then.
+pub spec fn Snapshots.are_true<State, Action, Effect: Owned>(
+  self,
+  checkpoint: State,
+  actions: [Action],
+  trimmed: Int,
+  reduce: pure fn(take State, Action) -> Step<State, Effect> uses nothing,
+) -> Bool {
+  every snapshot in @saved {
+    0 <= trimmed <= snapshot.at
+      and if snapshot.at <= actions.size {
+        identical(snapshot.state, replayed(checkpoint, actions[trimmed..snapshot.at], reduce))
+      }
+  }
+}
 
 // The factor of two keeps those on both sides of a round position, so that undoing and redoing
 // back and forth across it doesn't replay the long gap before it each time.
