@@ -3,6 +3,7 @@
 
 import ./replay_store { Step, replay, replayed }
 import ./snapshots { Snapshots }
+import ./timeline { replays_in_two_parts, states_before_steps, steps_in_two_parts }
 
 pub type History<State: Owned + Copy, Action: Owned> {
   pub readonly state: State,
@@ -44,7 +45,11 @@ pub fn History.apply<State, Action, Effect: Owned>(
   reduce: pure fn(take State, Action) -> Step<State, Effect> uses nothing,
 ) -> List<Effect> {
   claim if (old self).remembers(reduce) { @remembers(reduce) }
+  claim if (old self).remembers(reduce) {
+    identical(@timeline(reduce), (old self).timeline(reduce).first_items(@undo_count) + [@state])
+  }
 
+  proof is_on_timeline(self, reduce)
   Step { state, effects } = reduce(@state, action)
   @state = state
   if @end < @actions.size {
@@ -117,9 +122,22 @@ pub fn History.trim<State, Action, Effect: Owned>(
   reduce: pure fn(take State, Action) -> Step<State, Effect> uses nothing,
 ) {
   claim if (old self).remembers(reduce) { @remembers(reduce) }
+  claim identical(
+    @timeline(reduce),
+    (old self).timeline(reduce).last_items(@undo_count + 1 + @redo_count),
+  )
 
+  proof is_on_timeline(self, reduce)
   first_kept = @end - keep
   if first_kept <= @trimmed { return }
+  proof replays_in_two_parts(@checkpoint, @actions[@trimmed..], first_kept - @trimmed, reduce)
+  proof steps_in_two_parts(
+    @checkpoint,
+    @actions[@trimmed..],
+    @starts_step[@trimmed..],
+    first_kept - @trimmed,
+    reduce,
+  )
   proof replays_in_two_parts(@checkpoint, @log(), first_kept - @trimmed, reduce)
   prove every snapshot in @snapshots.saved {
     if snapshot.at > first_kept {
@@ -177,19 +195,38 @@ pub spec fn History.remembers<State, Action, Effect: Owned>(
     and @snapshots.are_true(@checkpoint, @actions[..@end], @trimmed, reduce)
 }
 
-pub proof fn replays_in_two_parts<State: Owned + Copy, Action, Effect: Owned>(
-  start: State,
-  actions: [Action],
-  at: Int,
+// The state before each step that can be undone or redone, and then the state after them all.
+pub spec fn History.timeline<State, Action, Effect: Owned>(
+  self,
+  reduce: pure fn(take State, Action) -> Step<State, Effect> uses nothing,
+) -> [State] {
+  states_before_steps(@checkpoint, @actions[@trimmed..], @starts_step[@trimmed..], reduce)
+    + [replayed(@checkpoint, @actions[@trimmed..], reduce)]
+}
+
+// Whether each action in the log is the first of its step.
+pub spec fn History.step_starts(self) -> [Bool] { @starts_step[@trimmed..@end] }
+
+// The log ends between two steps, so it leads to a state on the timeline.
+pub proof fn is_on_timeline<State: Owned + Copy, Action: Owned, Effect: Owned>(
+  history: History<State, Action>,
   reduce: pure fn(take State, Action) -> Step<State, Effect> uses nothing,
 ) {
-  require 0 <= at <= actions.size
+  spec timeline = history.timeline(reduce)
+
+  claim history.undo_count >= 0 and history.redo_count >= 0
+  claim timeline.size == history.undo_count + 1 + history.redo_count
+  claim identical(timeline[history.undo_count], replayed(history.checkpoint, history.log(), reduce))
   claim identical(
-    replayed(start, actions, reduce),
-    replayed(replayed(start, actions[..at], reduce), actions[at..], reduce),
+    timeline[..history.undo_count],
+    states_before_steps(history.checkpoint, history.log(), history.step_starts(), reduce),
   )
 
-  if at < actions.size {
-    replays_in_two_parts(start, actions[..actions.size - 1], at, reduce)
-  }
+  steps_in_two_parts(
+    history.checkpoint,
+    history.actions[history.trimmed..],
+    history.starts_step[history.trimmed..],
+    history.log().size,
+    reduce,
+  )
 }

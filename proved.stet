@@ -4,11 +4,11 @@
 // look their answers up in tables, and each law is proved for every table. A run calls a function
 // on finitely many arguments, so some table stands for any pure function that a user might write.
 
-import ./history { replays_in_two_parts }
 import ./replay_store {
   Outcome, Selectors, Step, Store, Subscription, memoised, memoised_by, plain, replay, replayed,
   scope,
 }
+import ./timeline { replays_in_two_parts }
 
 pub type Table<Answer> { rows: List<((Int, Int), Answer)> }
 
@@ -266,6 +266,68 @@ pub fn only_actions_change_the_state(
   claim result
 
   follows_its_actions(start, first, calls, (take state, action) => reduce_by(steps, state, action))
+}
+
+// Makes the calls beside a plain editor, which saves the state after each step and never replays.
+fn matches_saved_states(
+  start: Int,
+  first: AnySelectors,
+  calls: [Call],
+  reduce: pure fn(take Int, Int) -> Step<Int, Int> uses nothing,
+) -> Bool {
+  claim result
+
+  var store = AnyStore.new(start, first), saved: List<Int> = [start], now = 0
+  var open_groups = 0, group_has_action = false
+  for call in calls {
+    invariant store.remembers(reduce) and store.groups() == (open_groups, group_has_action)
+    invariant 0 <= store.undo_count() <= now < saved.size
+    invariant store.timeline(reduce) == saved[now - store.undo_count()..]
+
+    proof store.is_on_its_timeline(reduce)
+    action = action_of(call, store.state())
+    has_moved = make_call(edit store, call, reduce) is not none
+    if action is not none {
+      if not group_has_action { now += 1 }
+      saved.truncate(now)
+      saved.push(store.state())
+      group_has_action = open_groups > 0
+    }
+
+    match call {
+      :open_group => open_groups += 1
+      :close_group => open_groups = max(open_groups - 1, 0)
+      :undo | :redo => {
+        open_groups = 0
+        if has_moved {
+          now += if call is :undo { -1 } else { 1 }
+        }
+      }
+      else => {}
+    }
+
+    if open_groups == 0 { group_has_action = false }
+    proof store.is_on_its_timeline(reduce)
+    if saved.get(now) != store.state() or store.redo_count() != saved.size - 1 - now {
+      return false
+    }
+  }
+
+  true
+}
+
+// Whatever calls have been made, undo gives the state that there was before its step, and redo the
+// state after it, so neither stops in the middle of one. Every step that's been undone since the
+// last action can be redone.
+pub fn undo_and_redo_give_the_states_that_were(
+  start: Int,
+  first: AnySelectors,
+  calls: [Call],
+  steps: Table<Step<Int, Int>>,
+) -> Bool {
+  claim result
+
+  matches_saved_states(start, first, calls, (take state, action) => reduce_by(steps, state, action))
 }
 
 // Whatever calls have been made, a selector's answer is the one that's computed with no cache, by

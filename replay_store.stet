@@ -11,7 +11,7 @@ must only panic explicitly
 part reducers, selectors
 
 import ./cache { Cache }
-import ./history { History }
+import ./history { History, is_on_timeline }
 import ./subscribers { Subscribers, Watch, are_for, are_in_order, is_due, is_served }
 
 // A Selector names something to read from the state, a Value is its answer, and an Input is what a
@@ -89,6 +89,7 @@ pub fn Store.dispatch<State, Action, Selector, Value, Input, Effect: Owned>(
   claim identical(@state(), step.state) and identical(result.effects, step.effects)
   claim identical(@log(), (old self).log() + [old action]) and @undone().size == 0
   claim identical(@checkpoint(), (old self).checkpoint())
+  claim @history.step_starts() == (old @history).step_starts() + [not old @history.is_mid_step]
   claim if (old self).replays(reduce) { @replays(reduce) }
   claim if (old self).remembers(reduce) { @remembers(reduce) }
   claim are_in_order(result.notifications) and are_for(result.notifications, watches)
@@ -172,6 +173,8 @@ pub fn Store.undo<State, Action, Selector, Value, Input, Effect: Owned>(
   spec selectors = (old self).selectors()
 
   claim (result is none) == ((old self).undo_count() == 0)
+  claim if result is not none { @undo_count() == (old self).undo_count() - 1 }
+  claim identical(@timeline(reduce), (old self).timeline(reduce)) and @groups() == (0, false)
   claim if result is none {
     identical(self, Store { ..old self, history: @history })
       and identical(@state(), (old self).state())
@@ -206,6 +209,8 @@ pub fn Store.redo<State, Action, Selector, Value, Input, Effect: Owned>(
   spec selectors = (old self).selectors()
 
   claim (result is none) == ((old self).redo_count() == 0)
+  claim if result is not none { @undo_count() == (old self).undo_count() + 1 }
+  claim identical(@timeline(reduce), (old self).timeline(reduce)) and @groups() == (0, false)
   claim if result is none {
     identical(self, Store { ..old self, history: @history })
       and identical(@state(), (old self).state())
@@ -334,7 +339,8 @@ pub fn Store.trim_log<State, Action, Selector, Value, Input, Effect: Owned>(
   claim identical(self, Store { ..old self, history: @history })
   claim identical(@state(), (old self).state())
   claim identical(@log(), (old self).log().last_items(keep))
-  claim identical(@undone(), (old self).undone())
+  claim identical(@undone(), (old self).undone()) and @redo_count() == (old self).redo_count()
+  claim @history.step_starts() == (old @history).step_starts().last_items(keep)
   claim identical(@checkpoint(), replayed((old self).checkpoint(), removed, reduce))
   claim if (old self).replays(reduce) { @replays(reduce) }
   claim if (old self).remembers(reduce) { @remembers(reduce) }
@@ -374,6 +380,30 @@ pub spec fn Store.remembers<State, Action, Selector, Value, Input, Effect: Owned
 
 // The actions that could be redone, in the order that they were dispatched.
 pub spec fn Store.undone(self) -> [Action] { @history.undone() }
+
+// The state before each step that can be undone or redone, and then the state after them all.
+pub spec fn Store.timeline<State, Action, Selector, Value, Input, Effect: Owned>(
+  self,
+  reduce: pure fn(take State, Action) -> Step<State, Effect> uses nothing,
+) -> [State] {
+  @history.timeline(reduce)
+}
+
+// The counts say where the current state is on the timeline.
+pub proof fn Store.is_on_its_timeline<State, Action, Selector, Value, Input, Effect: Owned>(
+  self,
+  reduce: pure fn(take State, Action) -> Step<State, Effect> uses nothing,
+) {
+  require @replays(reduce)
+  claim @undo_count() >= 0 and @redo_count() >= 0
+  claim @timeline(reduce).size == @undo_count() + 1 + @redo_count()
+  claim identical(@timeline(reduce)[@undo_count()], @state())
+
+  is_on_timeline(@history, reduce)
+}
+
+// How many groups are open, and whether the outermost has had an action.
+pub spec fn Store.groups(self) -> (Int, Bool) { (@history.open_groups, @history.is_mid_step) }
 
 spec fn Store.snapshot_count(self) -> Int { @history.snapshots.saved.size }
 
