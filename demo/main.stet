@@ -1,6 +1,6 @@
 // A drawing editor that keeps its document in a store.
 
-import replay_store { Selectors, Step, Store, are_equal, memoised, replay, scope }
+import replay_store { Notification, Selectors, Step, Store, are_equal, memoised, replay, scope }
 import ./canvas
 
 data Document { title: Text, shapes: List<canvas.Rectangle> = [] }
@@ -51,7 +51,11 @@ fn labels() -> Selectors<Document, Label, Text, Input> { memoised(input_of, comp
 
 type Editor = Store<Document, Action, Label, Text, Input>
 
-// The store only says what's due. This is the one place that does it.
+fn redraw(notifications: [Notification<Label, Text>]) {
+  for due in notifications { Console.print("  redraw {due.selector}: {due.value}") }
+}
+
+// The store only says what's due. This is the one place that performs its effects.
 fn send(edit editor: Editor, take action: Action) {
   Console.print("> {action}")
   outcome = editor.dispatch_through(action, tidy, reduce) else {
@@ -59,13 +63,39 @@ fn send(edit editor: Editor, take action: Action) {
     return
   }
 
-  for due in outcome.notifications { Console.print("  redraw {due.selector}: {due.value}") }
+  redraw(outcome.notifications)
   for effect in outcome.effects {
     match effect {
       :canvas(:beep) => Console.print("  beep")
       :write_file(title) => Console.print("  would write {title}.sketch")
     }
   }
+}
+
+// Every move of the mouse is drawn, but the whole drag is one step.
+fn drag_edge(edit editor: Editor, widths: [u16]) {
+  editor.open_group()
+  for width in widths { send(edit editor, :canvas(:widen_last(width))) }
+  editor.close_group()
+}
+
+type Shortcut = undo | redo
+
+// These issue no effect, so undoing a save leaves its file written.
+fn press(edit editor: Editor, shortcut: Shortcut) {
+  Console.print("> {shortcut}")
+  moved = match shortcut {
+    :undo => editor.undo(reduce)
+    :redo => editor.redo(reduce)
+  }
+
+  notifications = moved else {
+    Console.print("  nothing to {shortcut}")
+    return
+  }
+
+  redraw(notifications)
+  Console.print("  menu: {editor.undo_count()} to undo, {editor.redo_count()} to redo")
 }
 
 fn main() {
@@ -82,4 +112,10 @@ fn main() {
   replayed = replay(editor.checkpoint(), editor.log(), reduce)
   Console.print("log: {editor.log()}")
   Console.print("replay matches, with nothing written again: {replayed == editor.state()}")
+
+  // The trim has left only the rename and the save to undo before this drag.
+  drag_edge(edit editor, [5, 6, 7])
+  press(edit editor, :undo)
+  press(edit editor, :redo)
+  for _ in 0..4 { press(edit editor, :undo) }
 }
