@@ -65,6 +65,28 @@ fn time_stored(size: Int) {
   time("subscribe {stored}", 100_000, _ => _ = store.subscribe(0))
 }
 
+// Each undo copies the state, so here that's most of its time.
+fn time_undo(selectors: Selectors<Sheet, Query, Int, Input>) {
+  var store = Store<Sheet, Action, Query, Int, Input>.new(
+    Sheet { cells: List.filled(cell_count, 0) },
+    selectors,
+  )
+  for at in 0..cell_count { _ = store.dispatch(:bump(at), reduce) }
+  time("the first undo of a million", 1, _ => _ = store.undo(reduce))
+  time("undo", 200, _ => _ = store.undo(reduce))
+  time("redo", 200, _ => _ = store.redo(reduce))
+
+  // This would take minutes if a dispatch copied the state once there are snapshots.
+  time("dispatch in drags of 500", cell_count, at => {
+    if at % 500 == 0 { store.open_group() }
+    _ = store.dispatch(:bump(at), reduce)
+    if at % 500 == 499 { store.close_group() }
+  })
+
+  time("undo a drag", 200, _ => _ = store.undo(reduce))
+  time("redo a drag", 200, _ => _ = store.redo(reduce))
+}
+
 fn main() {
   selectors: Selectors<Sheet, Query, Int, Input> = memoised(input_of, compute, are_equal)
   var store = Store<Sheet, Action, Query, Int, Input>.new(
@@ -99,4 +121,5 @@ fn main() {
   time("the same, and all are notified", 100, at => _ = store.dispatch(:bump(at), reduce))
 
   for size in [10, 100_000] { time_stored(size) }
+  time_undo(selectors)
 }
