@@ -127,7 +127,6 @@ pub fn History.trim<State, Action, Effect: Owned>(
     (old self).timeline(reduce).last_items(@undo_count + 1 + @redo_count),
   )
 
-  proof is_on_timeline(self, reduce)
   first_kept = @end - keep
   if first_kept <= @trimmed { return }
   proof replays_in_two_parts(@checkpoint, @actions[@trimmed..], first_kept - @trimmed, reduce)
