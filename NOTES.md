@@ -31,14 +31,11 @@ None.
 - Middleware gives at most one action.
 - A reducer may be a closure, and passing the same one each time is the caller's duty.
 - A subscription is a plain id that belongs to the store that made it.
-- An action that reaches the reducer is logged even if it changes nothing. It's one step, unless it's
-  in a group, and it discards all that could have been redone. Nothing else discards that.
-- The actions of an outermost group are one step, from its first action on. A group with no action
-  makes no step, and closing when none is open does nothing.
-- Undo and redo first close every open group, even if they then find no step. They never move the
-  checkpoint or run middleware.
-- A step that has lost any action to the checkpoint can't be undone, even if it's an open group that
-  gains more. A trim neither counts nor removes the actions that could be redone.
+- An action that reaches the reducer is logged even if it changes nothing.
+- A trim neither counts nor frees the actions that could be redone.
+- A group that's trimmed before its first action has lost nothing, and can be undone.
+- Groups have no names. So once an undo or a redo has closed them, a late `close_group` closes whichever
+  is open by then.
 - Subscribing gives no notification. Each later dispatch, undo, redo or replacement gives a
   subscription at most one, and they come in the order that the subscriptions were made.
 - Unsubscribing doesn't take back a notification that has already been returned.
