@@ -3,7 +3,9 @@
 
 import ./replay_store { Step, replay, replayed }
 import ./snapshots { Snapshots }
-import ./timeline { replays_in_two_parts, states_before_steps, steps_in_two_parts }
+import ./timeline {
+  prefixes_replay_in_two_parts, replays_in_two_parts, states_before_steps, steps_in_two_parts,
+}
 
 pub type History<State: Owned + Copy, Action: Owned> {
   pub readonly state: State,
@@ -129,7 +131,12 @@ pub fn History.trim<State, Action, Effect: Owned>(
 
   first_kept = @end - keep
   if first_kept <= @trimmed { return }
-  proof replays_in_two_parts(@checkpoint, @actions[@trimmed..], first_kept - @trimmed, reduce)
+  proof prefixes_replay_in_two_parts(
+    @checkpoint,
+    @actions[@trimmed..],
+    first_kept - @trimmed,
+    reduce,
+  )
   proof steps_in_two_parts(
     @checkpoint,
     @actions[@trimmed..],
@@ -137,29 +144,6 @@ pub fn History.trim<State, Action, Effect: Owned>(
     first_kept - @trimmed,
     reduce,
   )
-  proof replays_in_two_parts(@checkpoint, @log(), first_kept - @trimmed, reduce)
-  prove every snapshot in @snapshots.saved {
-    if snapshot.at > first_kept {
-      identical(
-        replayed(@checkpoint, @actions[@trimmed..snapshot.at], reduce),
-        replayed(
-          replayed(@checkpoint, @actions[@trimmed..first_kept], reduce),
-          @actions[first_kept..snapshot.at],
-          reduce,
-        ),
-      )
-    }
-  } by {
-    if snapshot.at > first_kept {
-      replays_in_two_parts(
-        @checkpoint,
-        @actions[@trimmed..snapshot.at],
-        first_kept - @trimmed,
-        reduce,
-      )
-    }
-  }
-
   @checkpoint = replay(@checkpoint, @actions[@trimmed..first_kept], reduce)
   for at in @trimmed..first_kept {
     invariant @undo_count == @starts_step[at..@end].count(starts => starts)

@@ -59,3 +59,21 @@ pub proof fn replays_in_two_parts<State: Owned + Copy, Action, Effect: Owned>(
     replays_in_two_parts(start, actions[..actions.size - 1], at, reduce)
   }
 }
+
+// So the checkpoint can move to `at`, and each later state, such as a snapshot, still follows.
+pub proof fn prefixes_replay_in_two_parts<State: Owned + Copy, Action, Effect: Owned>(
+  start: State,
+  actions: [Action],
+  at: Int,
+  reduce: pure fn(take State, Action) -> Step<State, Effect> uses nothing,
+) {
+  require 0 <= at <= actions.size
+  claim every end in at..=actions.size {
+    identical(
+      replayed(start, actions[..end], reduce),
+      replayed(replayed(start, actions[..at], reduce), actions[at..end], reduce),
+    )
+  } by {
+    replays_in_two_parts(start, actions[..end], at, reduce)
+  }
+}
