@@ -74,6 +74,7 @@ pub proof fn prefixes_replay_in_two_parts<State: Owned + Copy, Action, Effect: O
       replayed(replayed(start, actions[..at], reduce), actions[at..end], reduce),
     )
   } by {
+    // Each prefix is a list of actions in its own right.
     replays_in_two_parts(start, actions[..end], at, reduce)
   }
 }
