@@ -1,27 +1,31 @@
 # Notes
 
 ## Open questions about the spec
-None.
+- A checked action may change the state in a way that my equality overlooks. The ticket keeps it out of
+  the log, and doesn't say which state I then have. Keeping the change would break rules 1 and 8, so
+  the store keeps the state from before, and I still get the effects. Is losing that change what you want?
 
 ## Rules that must always hold
 1. Replaying my log from its checkpoint gives exactly the state that I have now, after any mix of
-   dispatches, groups, undos, redos and trims.
-2. I get each effect once, from the dispatch that caused it. Replaying, trimming, undoing, redoing and
-   replacing the selector functions never issue one.
+   ordinary and checked dispatches, groups, undos, redos and trims.
+2. I get each effect once, from the dispatch that caused it, whether or not its action is logged.
+   Replaying, trimming, undoing, redoing and replacing the selector functions never issue one.
 3. After a dispatch, an undo, a redo or a replacement, I'm notified exactly when the part that I
    selected differs by my own equality, and never after I've unsubscribed.
 4. A scoped child changes only its own part of the state.
 5. `select` agrees with computing the answer afresh by the functions that I last gave the store,
    whatever they're stored with. Only my own `memoised_by` test can hide a change.
 6. An action that my middleware drops leaves no trace, and one that it rewrites is logged as the
-   reducer saw it.
+   reducer saw it. A checked one is judged that way too, and is logged that way or not at all.
 7. The size of a stored argument adds nothing to the store's own cost of a dispatch, a select or a
    subscribe.
 8. Undo gives exactly the state that I had before that step, and redo exactly the state after it.
    Neither ever stops in the middle of a step.
 9. A run of undos doesn't replay the whole log each time. For that the store keeps a few dozen more
-   copies of the state at most, and none until I first undo. A dispatch doesn't copy the state, and
-   asking for the counts doesn't get slower as the log grows.
+   copies of the state at most, and none until I first undo. An ordinary dispatch doesn't copy the
+   state, and asking for the counts doesn't get slower as the log grows.
+10. A checked action that changes nothing, by my equality for states, costs me no undo, no redo and no
+    room in the log. A checked dispatch copies the state at most once, and keeps no copy afterwards.
 
 ## Other rules that a user would notice
 - A store keeps the functions that answer its selectors. For those alone, the owner has overruled the
@@ -31,7 +35,12 @@ None.
 - Middleware gives at most one action.
 - A reducer may be a closure, and passing the same one each time is the caller's duty.
 - A subscription is a plain id that belongs to the store that made it.
-- An action that reaches the reducer is logged even if it changes nothing.
+- An ordinary dispatch logs its action even if it changes nothing. A checked one that changes the state
+  is just like an ordinary one.
+- A checked action that changes nothing leaves open groups open, and isn't one of their actions. Each
+  action is judged alone, so a drag that ends where it began is still a step.
+- The equality for states is pure, is passed to each checked dispatch, and may differ from one to the
+  next. It's asked once, of the state before and then the state after.
 - A trim neither counts nor frees the actions that could be redone.
 - A group that's trimmed before its first action has lost nothing, and can be undone.
 - Groups have no names. So once an undo or a redo has closed them, a late `close_group` closes whichever
@@ -39,6 +48,6 @@ None.
 - Subscribing gives no notification. Each later dispatch, undo, redo or replacement gives a
   subscription at most one, and they come in the order that the subscriptions were made.
 - Unsubscribing doesn't take back a notification that has already been returned.
-- The equality is asked after every dispatch, replacement and step undone or redone, even if nothing
-  changed. So a value that isn't equal to itself, such as a NaN under `are_equal`, is reported every
-  time. An undo or a redo that finds no step asks nothing.
+- The equality for values is asked after every dispatch, checked or not, and every replacement and step
+  undone or redone, even if nothing changed. So a value that isn't equal to itself, such as a NaN under
+  `are_equal`, is reported every time. An undo or a redo that finds no step asks nothing.
