@@ -54,6 +54,27 @@ pub fn History.apply<State, Action, Effect: Owned>(
   proof is_on_timeline(self, reduce)
   Step { state, effects } = reduce(@state, action)
   @state = state
+  @record(action)
+  effects
+}
+
+// The same, unless the next state is the same as this one by `is_same`. Then nothing changes, not
+// even what `is_same` overlooks, since the log couldn't replay that.
+pub fn History.apply_checked<State, Action, Effect: Owned>(
+  edit self,
+  take action: Action,
+  is_same: pure fn(State, State) -> Bool uses nothing,
+  reduce: pure fn(take State, Action) -> Step<State, Effect> uses nothing,
+) -> List<Effect> {
+  Step { state, effects } = reduce(copy @state, action)
+  if is_same(@state, state) { return effects }
+  @state = state
+  @record(action)
+  effects
+}
+
+// Logs an action that has just been reduced, in place of all that could be redone.
+fn History.record(edit self, take action: Action) {
   if @end < @actions.size {
     @actions.truncate(@end)
     @starts_step.truncate(@end)
@@ -65,7 +86,6 @@ pub fn History.apply<State, Action, Effect: Owned>(
   @end += 1
   if not @is_mid_step { @undo_count += 1 }
   @is_mid_step = @open_groups > 0
-  effects
 }
 
 pub fn History.open_group(edit self) { @open_groups += 1 }

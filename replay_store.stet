@@ -72,8 +72,7 @@ pub fn Store.state(self) -> read State { @history.state }
 // Returns the state that the log starts from.
 pub fn Store.checkpoint(self) -> read State { @history.checkpoint }
 
-// Returns the actions that have reached the reducer since the checkpoint and aren't undone, oldest
-// first.
+// Returns the actions that have been logged since the checkpoint and aren't undone, oldest first.
 pub fn Store.log(self) -> [Action] { @history.log() }
 
 // Reduces the state by an action, logs the action, and works out who is due a notification.
@@ -153,8 +152,23 @@ pub fn Store.dispatch_through<State, Action, Selector, Value, Input, Effect: Own
   @dispatch(passed, reduce)
 }
 
-// Makes one step of all the actions that reach the reducer until this group is closed. Groups nest,
-// and only the outermost counts. Outside a group, each action is a step.
+// Dispatches an action, but leaves it out of the log if `is_same(before, after)` is true of the
+// states. It then makes no step and discards no redo, and the state stays exactly as it was before.
+// Its effects are returned either way. This copies the state once, to have both to compare.
+pub fn Store.dispatch_checked<State, Action, Selector, Value, Input, Effect: Owned>(
+  edit self,
+  take action: Action,
+  is_same: pure fn(State, State) -> Bool uses nothing,
+  reduce: pure fn(take State, Action) -> Step<State, Effect> uses nothing,
+) -> Outcome<Effect, Selector, Value> {
+  effects = @history.apply_checked(action, is_same, reduce)
+  @cache.note_change()
+  notifications = @subscribers.notify(@history.state, edit @cache)
+  Outcome { effects, notifications }
+}
+
+// Makes one step of all the actions that are logged until this group is closed. Groups nest, and
+// only the outermost counts. Outside a group, each logged action is a step.
 pub fn Store.open_group(edit self) { @history.open_group() }
 
 // Closes the innermost open group, if there is one.
@@ -238,7 +252,7 @@ pub fn Store.redo<State, Action, Selector, Value, Input, Effect: Owned>(
 // Returns how many steps can be undone. An open group counts once it has an action.
 pub fn Store.undo_count(self) -> Int { @history.undo_count }
 
-// Returns how many steps can be redone. The next action that reaches the reducer discards them.
+// Returns how many steps can be redone. The next action that's logged discards them.
 pub fn Store.redo_count(self) -> Int { @history.redo_count }
 
 // Answers a selector for the current state, from the cache if its input hasn't changed. The answer
