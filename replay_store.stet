@@ -167,6 +167,19 @@ pub fn Store.dispatch_checked<State, Action, Selector, Value, Input, Effect: Own
   Outcome { effects, notifications }
 }
 
+// A checked dispatch of the action that the middleware returns, as in `dispatch_through`. The
+// result is none only if the action is dropped.
+pub fn Store.dispatch_checked_through<State, Action, Selector, Value, Input, Effect: Owned>(
+  edit self,
+  take action: Action,
+  middleware: fn(State, take Action) -> Action?,
+  is_same: pure fn(State, State) -> Bool uses nothing,
+  reduce: pure fn(take State, Action) -> Step<State, Effect> uses nothing,
+) -> Outcome<Effect, Selector, Value>? {
+  passed = try middleware(@history.state, action)
+  @dispatch_checked(passed, is_same, reduce)
+}
+
 // Makes one step of all the actions that are logged until this group is closed. Groups nest, and
 // only the outermost counts. Outside a group, each logged action is a step.
 pub fn Store.open_group(edit self) { @history.open_group() }

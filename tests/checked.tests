@@ -77,6 +77,22 @@ test "a group whose checked actions all change nothing makes no step" {
   expect store.log() == [1] and counts(store) == (1, 1)
 }
 
+fn take_three(_number: Int, take action: Int) -> Int? {
+  if action < 0 { none } else { action - 3 }
+}
+
+test "an action is judged and logged as middleware rewrote it, and a dropped one leaves no trace" {
+  var store = Counter.new(0, parts())
+  send(edit store, [1])
+  expect store.undo(add) == []
+  expect store.dispatch_checked_through(-1, take_three, are_equal, add) is none
+  expect store.dispatch_checked_through(3, take_three, are_equal, add)?.effects == [0]
+  expect store.log() == [] and counts(store) == (0, 1)
+
+  expect store.dispatch_checked_through(10, take_three, are_equal, add)?.effects == [7]
+  expect store.state() == 7 and store.log() == [7] and counts(store) == (1, 0)
+}
+
 fn is_close(before: Int, after: Int) -> Bool { (before - after).abs() < 5 }
 
 test "a change that the equality overlooks isn't kept, so the log replays and redo is exact" {

@@ -46,9 +46,15 @@ unique type Voucher { cents: Int }
 
 fn redeem(take total: Int, voucher: Voucher) -> Step<Int, Int> { add(total, voucher.cents) }
 
-test "an action that can't be copied can be undone and redone" {
+test "an action that can't be copied can be undone, redone and checked" {
   var store = Store<Int, Voucher, counter.Part, Int, Int>.new(0, plain(part_of, are_equal))
   _ = store.dispatch(Voucher { cents: 5 }, redeem)
   expect store.undo(redeem) == [] and store.state() == 0
   expect store.redo(redeem) == [] and store.state() == 5 and store.log()[0].cents == 5
+
+  for cents in [0, 2] {
+    _ = store.dispatch_checked(Voucher { cents }, are_equal, redeem)
+  }
+
+  expect store.log().map(voucher => voucher.cents) == [5, 2]
 }
