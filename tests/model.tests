@@ -13,9 +13,24 @@ type Few = Int where 0 <= it < 6
 // input.
 data Rules { has_fee: Bool, is_loose: Bool, has_input_test: Bool }
 
+// A checked dispatch's equality for states. All but the first are wrong about some of them.
+type Check = exact | same_prices | no_more_prices | always_same | never_same
+
+fn Check.is_same(self, before: Till, after: Till) -> Bool {
+  match self {
+    :exact => before == after
+    :same_prices => before.prices == after.prices
+    :no_more_prices => after.prices.size <= before.prices.size
+    :always_same => true
+    :never_same => false
+  }
+}
+
 type Call =
   | dispatch(Action)
   | dispatch_through(Action)
+  | dispatch_checked(Action, Check)
+  | dispatch_checked_through(Action, Check)
   | select(Query)
   | subscribe(Query)
   | unsubscribe(Few)
@@ -85,6 +100,15 @@ fn Model.dispatch(edit self, action: Action) -> (List<Effect>, List<Notification
   (step.effects, @notify())
 }
 
+fn Model.dispatch_checked(
+  edit self,
+  action: Action,
+  check: Check,
+) -> (List<Effect>, List<Notification<Query, Value>>) {
+  step = reduce(@state(), action)
+  if check.is_same(@state(), step.state) { (step.effects, @notify()) } else { @dispatch(action) }
+}
+
 // A step can be undone if none of its actions has been trimmed.
 fn Model.undo_count(self) -> Int {
   var count = 0
@@ -146,6 +170,20 @@ fn call_both(edit store: TillStore, edit model: Model, call: Call) {
       if middleware(model.state(), action) is some(passed) {
         expect outcome is some(done)
           and (done.effects, done.notifications) == model.dispatch(passed)
+      } else {
+        expect outcome is none
+      }
+    }
+    :dispatch_checked(action, check) => {
+      outcome = store.dispatch_checked(action, (a, b) => check.is_same(a, b), reduce)
+      expect (outcome.effects, outcome.notifications) == model.dispatch_checked(action, check)
+    }
+    :dispatch_checked_through(action, check) => {
+      outcome =
+        store.dispatch_checked_through(action, middleware, (a, b) => check.is_same(a, b), reduce)
+      if middleware(model.state(), action) is some(passed) {
+        expect outcome is some(done)
+          and (done.effects, done.notifications) == model.dispatch_checked(passed, check)
       } else {
         expect outcome is none
       }
@@ -230,6 +268,12 @@ test "a long session of drags, undos, redos and trims agrees with the model" (se
       }
 
       call_and_compare(edit store, edit model, call)
+
+      // A checked action can come at any point. Most are left out, whether or not they'd relabel.
+      if rng.below(4) == 0 {
+        action: Action = if rng.below(8) == 0 { :void_last } else { :relabel("{rng.below(2)}") }
+        call_and_compare(edit store, edit model, :dispatch_checked(action, :same_prices))
+      }
     }
   }
 }
