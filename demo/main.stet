@@ -55,10 +55,11 @@ fn redraw(notifications: [Notification<Label, Text>]) {
   for due in notifications { Console.print("  redraw {due.selector}: {due.value}") }
 }
 
-// The store only says what's due. This is the one place that performs its effects.
+// The store only says what's due. This is the one place that performs its effects. The dispatch is
+// checked, so an action that changes nothing, such as a save, makes no step and costs no redo.
 fn send(edit editor: Editor, take action: Action) {
   Console.print("> {action}")
-  outcome = editor.dispatch_through(action, tidy, reduce) else {
+  outcome = editor.dispatch_checked_through(action, tidy, are_equal, reduce) else {
     Console.print("  dropped")
     return
   }
@@ -81,7 +82,7 @@ fn drag_edge(edit editor: Editor, widths: [u16]) {
 
 type Shortcut = undo | redo
 
-// These issue no effect, so undoing a save leaves its file written.
+// These issue no effect, so a file that was saved stays as it was written.
 fn press(edit editor: Editor, shortcut: Shortcut) {
   Console.print("> {shortcut}")
   moved = match shortcut {
@@ -108,14 +109,15 @@ fn main() {
   send(edit editor, :rename("  Shed "))
   send(edit editor, :save)
 
-  editor.trim_log(2, reduce)
+  editor.trim_log(1, reduce)
   replayed = replay(editor.checkpoint(), editor.log(), reduce)
   Console.print("log: {editor.log()}")
   Console.print("replay matches, with nothing written again: {replayed == editor.state()}")
 
-  // The trim has left only the rename and the save to undo before this drag.
+  // The trim has left only the rename to undo before this drag.
   drag_edge(edit editor, [5, 6, 7])
   press(edit editor, :undo)
+  send(edit editor, :save)
   press(edit editor, :redo)
-  for _ in 0..4 { press(edit editor, :undo) }
+  for _ in 0..3 { press(edit editor, :undo) }
 }
