@@ -87,6 +87,21 @@ fn time_undo(selectors: Selectors<Sheet, Query, Int, Input>) {
   time("redo a drag", 200, _ => _ = store.redo(reduce))
 }
 
+// A checked dispatch copies the state and compares it, which is nearly all of its time.
+fn time_checked(selectors: Selectors<Sheet, Query, Int, Input>, size: Int) {
+  var store =
+    Store<Sheet, Action, Query, Int, Input>.new(Sheet { cells: List.filled(size, 0) }, selectors)
+  cells = "with {size.with_commas()} cells"
+  count = 100_000_000 / max(size, 100)
+  time("check a change {cells}", count, _ => {
+    _ = store.dispatch_checked(:bump(size - 1), are_equal, reduce)
+  })
+
+  time("check no change {cells}", count, _ => {
+    _ = store.dispatch_checked_through(:move_to(0), (_, take action) => action, are_equal, reduce)
+  })
+}
+
 fn main() {
   selectors: Selectors<Sheet, Query, Int, Input> = memoised(input_of, compute, are_equal)
   var store = Store<Sheet, Action, Query, Int, Input>.new(
@@ -122,4 +137,5 @@ fn main() {
 
   for size in [10, 100_000] { time_stored(size) }
   time_undo(selectors)
+  for size in [10, cell_count] { time_checked(selectors, size) }
 }

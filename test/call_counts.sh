@@ -11,7 +11,7 @@ import replay_store { Step, Store, memoised_by }
 
 fn bump(take cells: List<Int>, at: Int) -> Step<List<Int>, ()> {
   _ = trace("call reduce")
-  cells[at] += 1
+  if edit cells.get(at) is some(count) { count += 1 }
   Step { state: cells }
 }
 
@@ -19,6 +19,7 @@ fn cell(cells: List<Int>, at: Int) -> Int { _ = trace("call input_of"); cells[at
 fn is_same_input(a: Int, b: Int) -> Bool { _ = trace("call is_same_input"); a == b }
 fn double(input: Int) -> Int { _ = trace("call compute"); 2 * input }
 fn is_same(a: Int, b: Int) -> Bool { _ = trace("call is_same"); a == b }
+fn is_same_state(a: List<Int>, b: List<Int>) -> Bool { _ = trace("call is_same_state"); a == b }
 
 fn main() {
   selectors = memoised_by(cell, is_same_input, double, is_same)
@@ -59,6 +60,16 @@ fn main() {
   _ = store.undo(bump)
   _ = trace("step redo it")
   _ = store.redo(bump)
+
+  // There's no cell 4, so bumping it changes nothing.
+  _ = trace("step check a change")
+  _ = store.dispatch_checked(0, is_same_state, bump)
+  _ = trace("step check no change")
+  _ = store.dispatch_checked(4, is_same_state, bump)
+  _ = trace("step check one through middleware")
+  _ = store.dispatch_checked_through(3, (_, take at) => at + 1, is_same_state, bump)
+  _ = trace("step drop a checked action")
+  _ = store.dispatch_checked_through(0, (_, take _at) => none, is_same_state, bump)
 }
 END
 
@@ -70,7 +81,7 @@ tally() {
     function report() {
       if (step == "") return
       print step ": " n["reduce"] + 0, n["input_of"] + 0, n["is_same_input"] + 0,
-        n["compute"] + 0, n["is_same"] + 0
+        n["compute"] + 0, n["is_same"] + 0, n["is_same_state"] + 0
       split("", n)
     }
     $2 ~ /^step / { report(); step = substr($2, 6) }
@@ -79,22 +90,26 @@ tally() {
   ' "$folder/trace"
 }
 
-# The columns are reduce, input_of, is_same_input, compute and is_same.
+# The columns are reduce, input_of, is_same_input, compute, is_same and is_same_state.
 diff -u - <(tally) << 'END'
-10 subscribe to 2 selectors: 0 2 0 2 0
-ask twice for a third: 0 1 0 1 0
-change neither of the 2: 1 2 2 0 10
-change one of them: 1 2 2 1 10
-ask for both: 0 0 0 0 0
-ask twice for the third: 0 1 1 0 0
-change the other through middleware: 1 2 2 1 10
-drop an action: 0 0 0 0 0
-replace the selectors: 0 2 0 2 10
-ask for all 3: 0 1 0 1 0
-trim 3 actions to 2: 1 0 0 0 0
-trim those to none: 2 0 0 0 0
-find nothing to undo or redo: 0 0 0 0 0
-dispatch a group of 3: 3 6 6 3 30
-undo it: 0 2 2 1 10
-redo it: 3 2 2 1 10
+10 subscribe to 2 selectors: 0 2 0 2 0 0
+ask twice for a third: 0 1 0 1 0 0
+change neither of the 2: 1 2 2 0 10 0
+change one of them: 1 2 2 1 10 0
+ask for both: 0 0 0 0 0 0
+ask twice for the third: 0 1 1 0 0 0
+change the other through middleware: 1 2 2 1 10 0
+drop an action: 0 0 0 0 0 0
+replace the selectors: 0 2 0 2 10 0
+ask for all 3: 0 1 0 1 0 0
+trim 3 actions to 2: 1 0 0 0 0 0
+trim those to none: 2 0 0 0 0 0
+find nothing to undo or redo: 0 0 0 0 0 0
+dispatch a group of 3: 3 6 6 3 30 0
+undo it: 0 2 2 1 10 0
+redo it: 3 2 2 1 10 0
+check a change: 1 2 2 1 10 1
+check no change: 1 2 2 0 10 1
+check one through middleware: 1 2 2 0 10 1
+drop a checked action: 0 0 0 0 0 0
 END

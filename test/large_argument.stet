@@ -1,7 +1,7 @@
 // Checks that calls stay quick when the selectors are stored with a large argument. They'd take
 // many seconds if the store compared or copied it, whichever function it's stored with.
 
-import replay_store { Selectors, Step, Store, memoised, memoised_by, plain }
+import replay_store { Selectors, Step, Store, are_equal, memoised, memoised_by, plain }
 
 const size = 100_000
 
@@ -42,6 +42,9 @@ fn make_every_call<Input: Owned>(selectors: Selectors<Int, Int, F64, Input>) {
   repeat("dispatch_through", started, at => {
     _ = store.dispatch_through(at, (_, take action) => action % 2, add)
   })
+
+  started = Clock.monotonic()
+  repeat("dispatch_checked", started, at => _ = store.dispatch_checked(at % 2, are_equal, add))
 
   started = Clock.monotonic()
   repeat("a cached select", started, _ => _ = store.select(0))

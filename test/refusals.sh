@@ -59,6 +59,8 @@ refuses() {
 for statement in \
   '_ = store.dispatch(1, ARG)' \
   '_ = store.dispatch_through(1, (_, take action) => action, ARG)' \
+  '_ = store.dispatch_checked(1, are_equal, ARG)' \
+  '_ = store.dispatch_checked_through(1, (_, take action) => action, are_equal, ARG)' \
   'store.trim_log(0, ARG)' \
   '_ = store.undo(ARG)' \
   '_ = store.redo(ARG)' \
