@@ -66,6 +66,13 @@ pub fn History.apply_checked<State, Action, Effect: Owned>(
   is_same: pure fn(State, State) -> Bool uses nothing,
   reduce: pure fn(take State, Action) -> Step<State, Effect> uses nothing,
 ) -> List<Effect> {
+  claim if (old self).remembers(reduce) { @remembers(reduce) }
+  claim if (old self).remembers(reduce)
+      and not is_same(old @state, reduce(old @state, old action).state) {
+    identical(@timeline(reduce), (old self).timeline(reduce).first_items(@undo_count) + [@state])
+  }
+
+  proof is_on_timeline(self, reduce)
   Step { state, effects } = reduce(copy @state, action)
   if is_same(@state, state) { return effects }
   @state = state

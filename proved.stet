@@ -97,6 +97,8 @@ spec fn hides_no_change(input_test: Table<Bool>, answers: Table<Int>) -> Bool {
 pub type Call =
   | dispatch(Int)
   | dispatch_through(Int, Table<Int>)
+  | dispatch_checked(Int, Table<Bool>)
+  | dispatch_checked_through(Int, Table<Int>, Table<Bool>)
   | select(Int)
   | replace_selectors(AnySelectors)
   | subscribe(Int)
@@ -133,6 +135,17 @@ fn make_call(
         reduce,
       )
     }
+    :dispatch_checked(action, equality) => {
+      return store.dispatch_checked(action, (a, b) => bool_by(equality, a, b), reduce)
+    }
+    :dispatch_checked_through(action, rewrites, equality) => {
+      return store.dispatch_checked_through(
+        action,
+        (state, take seen) => look_up(rewrites, state, seen),
+        (a, b) => bool_by(equality, a, b),
+        reduce,
+      )
+    }
     :select(selector) => _ = store.select(selector)
     :replace_selectors(selectors) => {
       return Outcome { effects: [], notifications: store.replace_selectors(selectors) }
@@ -151,7 +164,7 @@ fn make_call(
 }
 
 // Makes any series of calls on a new store. They share a reducer, but each may be passed different
-// middleware.
+// middleware and a different equality for states.
 fn after_calls(
   start: Int,
   first: AnySelectors,
@@ -206,10 +219,27 @@ pub fn the_log_always_replays(
 // The action that a call should give the reducer, if any.
 fn action_of(call: Call, state: Int) -> Int? {
   match call {
-    :dispatch(action) => action
-    :dispatch_through(action, rewrites) => look_up(rewrites, state, action)
+    :dispatch(action) | :dispatch_checked(action, _) => action
+    :dispatch_through(action, rewrites) | :dispatch_checked_through(action, rewrites, _) => {
+      look_up(rewrites, state, action)
+    }
     else => none
   }
+}
+
+// The action that a call should log, if any.
+fn logged_by(
+  call: Call,
+  state: Int,
+  reduce: pure fn(take Int, Int) -> Step<Int, Int> uses nothing,
+) -> Int? {
+  action = try action_of(call, state)
+  if call is :dispatch_checked(_, equality) | :dispatch_checked_through(_, _, equality)
+      and bool_by(equality, state, reduce(state, action).state) {
+    return none
+  }
+
+  action
 }
 
 fn follows_its_actions(
@@ -229,8 +259,8 @@ fn follows_its_actions(
     invariant store.checkpoint() == replayed(start, actions[..done - store.log().size], reduce)
 
     logged = store.log().size
-    action = action_of(call, store.state())
-    var effects = action.map(reduced => reduce(store.state(), reduced).effects)
+    action = logged_by(call, store.state(), reduce)
+    var effects = action_of(call, store.state()).map(seen => reduce(store.state(), seen).effects)
     if call is :replace_selectors(_)
         or (call is :undo and store.undo_count() > 0)
         or (call is :redo and store.redo_count() > 0) {
@@ -254,9 +284,9 @@ fn follows_its_actions(
   store.state() == replay(start, actions[..done], reduce)
 }
 
-// Whatever calls have been made, the state is what all the actions that reached the reducer and
-// aren't undone lead to from the starting state, even those that have been trimmed. Each call
-// returns the effects of its own action, and no others.
+// Whatever calls have been made, the state is what all the actions that were logged and aren't
+// undone lead to from the starting state, even those that have been trimmed. Each call returns the
+// effects of its own action, logged or not, and no others.
 pub fn only_actions_change_the_state(
   start: Int,
   first: AnySelectors,
@@ -285,7 +315,7 @@ fn matches_saved_states(
     invariant store.timeline(reduce) == saved[now - store.undo_count()..]
 
     proof store.is_on_its_timeline(reduce)
-    action = action_of(call, store.state())
+    action = logged_by(call, store.state(), reduce)
     has_moved = make_call(edit store, call, reduce) is not none
     if action is not none {
       if not group_has_action { now += 1 }
@@ -318,7 +348,7 @@ fn matches_saved_states(
 
 // Whatever calls have been made, undo gives the state that there was before its step, and redo the
 // state after it, so neither stops in the middle of one. Every step that's been undone since the
-// last action can be redone.
+// last logged action can be redone.
 pub fn undo_and_redo_give_the_states_that_were(
   start: Int,
   first: AnySelectors,
@@ -328,6 +358,41 @@ pub fn undo_and_redo_give_the_states_that_were(
   claim result
 
   matches_saved_states(start, first, calls, (take state, action) => reduce_by(steps, state, action))
+}
+
+// Someone saves any number of times in any store, by actions that leave its state alone. Their
+// equality only has to call that state the same as itself. They get every effect once, and lose no
+// undo, no redo and no room in the log.
+pub fn saving_costs_nothing(
+  edit store: AnyStore,
+  saves: [Int],
+  equality: Table<Bool>,
+  steps: Table<Step<Int, Int>>,
+) -> List<Int> {
+  spec before = old store
+
+  require bool_by(equality, store.state(), store.state())
+  require saves.all(save => reduce_by(steps, store.state(), save).state == store.state())
+  claim result == saves.flat_map(save => reduce_by(steps, before.state(), save).effects)
+  claim store.undo_count() == before.undo_count() and store.redo_count() == before.redo_count()
+  claim store.log() == before.log() and store.undone() == before.undone()
+  claim store.state() == before.state() and store.groups() == before.groups()
+
+  var effects = List<Int>()
+  for at, save in saves {
+    invariant effects
+      == saves[..at].flat_map(made => reduce_by(steps, before.state(), made).effects)
+    invariant identical(store.state(), before.state())
+
+    outcome = store.dispatch_checked(
+      save,
+      (a, b) => bool_by(equality, a, b),
+      (take state, action) => reduce_by(steps, state, action),
+    )
+    effects.extend(outcome.effects)
+  }
+
+  effects
 }
 
 // Whatever calls have been made, a selector's answer is the one that's computed with no cache, by

@@ -161,6 +161,33 @@ pub fn Store.dispatch_checked<State, Action, Selector, Value, Input, Effect: Own
   is_same: pure fn(State, State) -> Bool uses nothing,
   reduce: pure fn(take State, Action) -> Step<State, Effect> uses nothing,
 ) -> Outcome<Effect, Selector, Value> {
+  spec step = reduce((old self).state(), old action)
+  spec watches = old @subscribers.watches
+  spec selectors = (old self).selectors()
+
+  claim identical(result.effects, step.effects)
+  claim if is_same((old self).state(), step.state) {
+    identical(@history, old @history)
+  } else {
+    identical(@state(), step.state)
+      and identical(@log(), (old self).log() + [old action])
+      and @undone().size == 0
+      and @history.step_starts() == (old @history).step_starts() + [not old @history.is_mid_step]
+  }
+
+  claim identical(@checkpoint(), (old self).checkpoint())
+  claim if (old self).replays(reduce) { @replays(reduce) }
+  claim if (old self).remembers(reduce) { @remembers(reduce) }
+  claim are_in_order(result.notifications) and are_for(result.notifications, watches)
+  claim every id: Int { @subscribers.watches.has(id) == watches.has(id) }
+  claim if (old self).is_sound() and selectors.is_exact() {
+    @is_sound()
+      and (every id, before in watches {
+        is_served(id, before, @subscribers.watches[id], result.notifications, @state(), selectors)
+      })
+      and every due in result.notifications { is_due(due, watches, @state(), selectors) }
+  }
+
   effects = @history.apply_checked(action, is_same, reduce)
   @cache.note_change()
   notifications = @subscribers.notify(@history.state, edit @cache)
@@ -176,6 +203,40 @@ pub fn Store.dispatch_checked_through<State, Action, Selector, Value, Input, Eff
   is_same: pure fn(State, State) -> Bool uses nothing,
   reduce: pure fn(take State, Action) -> Step<State, Effect> uses nothing,
 ) -> Outcome<Effect, Selector, Value>? {
+  spec watches = old @subscribers.watches
+  spec selectors = (old self).selectors()
+
+  claim if (old self).replays(reduce) { @replays(reduce) }
+  claim if (old self).remembers(reduce) { @remembers(reduce) }
+  claim if result is none { identical(self, old self) }
+  claim identical(@checkpoint(), (old self).checkpoint())
+  claim if middleware((old self).state(), old action) is some(chosen) {
+    result is some(outcome)
+      and identical(outcome.effects, reduce((old self).state(), chosen).effects)
+      and if is_same((old self).state(), reduce((old self).state(), chosen).state) {
+        identical(@history, old @history)
+      } else {
+        identical(@log(), (old self).log() + [chosen])
+          and @undone().size == 0
+          and identical(@state(), reduce((old self).state(), chosen).state)
+      }
+  } else {
+    result is none
+  }
+
+  claim if result is some(outcome) {
+    are_in_order(outcome.notifications) and are_for(outcome.notifications, watches)
+  }
+
+  claim every id: Int { @subscribers.watches.has(id) == watches.has(id) }
+  claim if result is some(outcome) and (old self).is_sound() and selectors.is_exact() {
+    @is_sound()
+      and (every id, before in watches {
+        is_served(id, before, @subscribers.watches[id], outcome.notifications, @state(), selectors)
+      })
+      and every due in outcome.notifications { is_due(due, watches, @state(), selectors) }
+  }
+
   passed = try middleware(@history.state, action)
   @dispatch_checked(passed, is_same, reduce)
 }
