@@ -35,12 +35,7 @@
 - Middleware gives at most one action.
 - A reducer may be a closure, and passing the same one each time is the caller's duty.
 - A subscription is a plain id that belongs to the store that made it.
-- An ordinary dispatch logs its action even if it changes nothing. A checked one that changes the state
-  is just like an ordinary one.
-- A checked action that changes nothing leaves open groups open, and isn't one of their actions. Each
-  action is judged alone, so a drag that ends where it began is still a step.
-- The equality for states is pure, is passed to each checked dispatch, and may differ from one to the
-  next. It's asked once, of the state before and then the state after.
+- The equality for states may differ from one checked dispatch to the next.
 - A trim neither counts nor frees the actions that could be redone.
 - A group that's trimmed before its first action has lost nothing, and can be undone.
 - Groups have no names. So once an undo or a redo has closed them, a late `close_group` closes whichever
