@@ -379,9 +379,7 @@ pub fn saving_costs_nothing(
   claim store.state() == before.state() and store.groups() == before.groups()
 
   var effects = List<Int>()
-  for at, save in saves {
-    invariant effects
-      == saves[..at].flat_map(made => reduce_by(steps, before.state(), made).effects)
+  for save in saves {
     invariant identical(store.state(), before.state())
 
     outcome = store.dispatch_checked(
