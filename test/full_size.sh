@@ -1,6 +1,6 @@
 #!/bin/bash
-# Runs the benchmark, which takes about a second. It would take many minutes if a dispatch copied the
-# state or picked an input for each subscriber, or if each trim shifted the whole log.
+# Runs the benchmark, which takes a few seconds. It would take many minutes if an ordinary dispatch
+# copied the state or picked an input for each subscriber, or if each trim shifted the whole log.
 set -euo pipefail
 mkdir -p tmp
 folder=$(mktemp -d tmp/full_size.XXXXXX)
