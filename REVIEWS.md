@@ -34,3 +34,38 @@ README.md or NOTES.md gives the rule behind each of these, but each can hurt a u
 6. **Unsubscribing in the wrong store** returns true, and silences that store's own subscriber.
 7. **A loose `memoised_by` test gives a stale answer.** If inputs within 5 count as the same, adding 3
    to 0 notifies nobody, and `select` still says 0.
+
+## 2027-01-06: a second look, at other targets, panics and callers
+**No bug found.**
+
+Tried, from separate projects that added the package:
+- 1,000 random sessions of 300 calls, each run natively, in JavaScript and in Wasm, against a model that
+  keeps only text. They had a tree of scopes, actions whose lists went into the state and were edited
+  later, and copies of the store. Every state, log, count, effect and notification agreed.
+- A reducer and a selector that panic, in a web page and under term_ui's `run`. The store stayed as it was
+  before the event, and undo and redo still worked. The page ran on a stand-in DOM, and not in a browser.
+- Actions, effects and inputs that can't be copied, a store inside another's state, a state that's a
+  million levels deep, and 20 tasks that share a store.
+- The cost of later calls once a million answers or subscriptions have come and gone, which didn't grow.
+- A release of README's example, with and without `must only panic explicitly`.
+
+### For the owner to decide
+In each of these the store keeps its documented rules, but a user can be hurt. The numbers go on from above.
+
+8. **An effect that dispatches again can leave a subscriber showing an old value.** README's example
+   performs the effects before it delivers the notifications. Copy that order, subscribe to a number at
+   0, and dispatch "add 1", whose effect dispatches "add 10". The subscriber gets `1 -> 11` and then
+   `0 -> 1`, so it shows 1 while the state is 11, until the number next changes. The demo delivers
+   notifications first, but nothing says that the order matters.
+9. **In JavaScript, README's advice to use a `Frozen` can make every action copy the state,** since
+   Stet's `edit_value` always copies there. With a million numbers in a Frozen, 5,000 actions that each
+   change one took 14 s, and the first undo took 14 s more. With a plain List, they took 5 ms and 0.1 s.
+10. **An undo can panic in a subscriber's selector.** Draw shape 7, subscribe to it by a selector that
+    reads `shapes[id]`, and undo. The program stops with MissingKey. README suggests `:shape(id)`, and
+    doesn't say that a selector has to answer for states from before it was subscribed to.
+11. **README's costs don't hold in a web page or under term_ui's `run`,** which copy what an event may
+    change. In a page, a dispatch took about 0.1 ms with a short log, 2 ms with 100,000 actions logged and
+    25 ms with a million. term_ui copies the snapshots too. With a million numbers and a million actions,
+    one undo took each later key from 6 ms to 37 ms, and the peak memory from 90 MB to 570 MB.
+12. **A redo that finds nothing breaks up a drag.** Open a group, dispatch 10 moves, redo, which returns
+    none, and dispatch 490 more before closing it. That one drag is 491 steps.
