@@ -1,0 +1,37 @@
+#!/bin/bash
+# Users copy README's functions into programs of their own. This does the same, and tests them
+# there, on cases that README's example doesn't reach.
+set -euo pipefail
+mkdir -p tmp
+folder=$(mktemp -d tmp/readme_advice.XXXXXX)
+trap 'rm -r "$folder"' EXIT
+
+# Prints one of README's functions.
+from_readme() {
+  sed -n "/^fn $1(/,/^}/p" README.md | grep '' || { echo "README has no fn $1" >&2; exit 1; }
+}
+
+cat > "$folder/sending.stet" << 'END'
+import replay_store { Step, Store, are_equal, plain }
+
+// Here README's store holds a number, and an action adds to it.
+type Thermostat = Store<Int, Action, (), Int, Int>
+type Action = Int
+
+fn reduce(take number: Int, action: Action) -> Step<Int, Action> { Step { state: number + action } }
+fn whole(number: Int, _selector: ()) -> Int { number }
+fn new_store() -> Thermostat { Thermostat.new(0, plain(whole, are_equal)) }
+
+test "a long drag can be undone, and so can the step before it" {
+  var store = new_store()
+  for _ in 0..50 { send(edit store, 1) }
+  store.open_group()
+  for _ in 0..1001 { send(edit store, 1) }
+  store.close_group()
+  expect store.undo(reduce) == [] and store.state() == 50
+  expect store.undo(reduce) == [] and store.state() == 49
+}
+END
+
+from_readme send >> "$folder/sending.stet"
+stet test "$folder/sending.stet"
