@@ -31,6 +31,21 @@ test "a long drag can be undone, and so can the step before it" {
   expect store.undo(reduce) == [] and store.state() == 50
   expect store.undo(reduce) == [] and store.state() == 49
 }
+
+type Length = Int where 1 <= it <= 5000
+
+test "the latest steps can all be undone, however long they are" (drags: [Length; 8]) {
+  var store = new_store()
+  for moves in drags {
+    store.open_group()
+    for _ in 0..moves { send(edit store, 1) }
+    store.close_group()
+  }
+
+  for at in reverse 0..drags.size {
+    expect store.undo(reduce) == [] and store.state() == drags[..at].sum()
+  }
+}
 END
 
 from_readme send >> "$folder/sending.stet"
