@@ -7,7 +7,7 @@
 
 ## Rules that must always hold
 1. Replaying my log from its checkpoint gives exactly the state that I have now, after any mix of
-   ordinary and checked dispatches, groups, undos, redos and trims.
+   ordinary and checked dispatches, groups, undos, redos and trims of either kind.
 2. I get each effect once, from the dispatch that caused it, whether or not its action is logged.
    Replaying, trimming, undoing, redoing and replacing the selector functions never issue one.
 3. After a dispatch, an undo, a redo or a replacement, I'm notified exactly when the part that I
@@ -26,6 +26,8 @@
    state, and asking for the counts doesn't get slower as the log grows.
 10. A checked action that changes nothing, by my equality for states, costs me no undo, no redo and no
     room in the log. A checked dispatch copies the state at most once, and keeps no copy afterwards.
+11. Trimming by steps never cuts a step, and leaves me the newest steps that I asked to keep, however
+    long they are. It's cheap enough to call after every dispatch.
 
 ## Other rules that a user would notice
 - A store keeps the functions that answer its selectors. For those alone, the owner has overruled the

@@ -193,6 +193,22 @@ pub fn History.trim<State, Action, Effect: Owned>(
   }
 }
 
+// Returns how many actions there are in the newest `count` steps that can be undone, or in all of
+// them if there are fewer. It searches from the oldest, so it passes only what a trim would remove.
+pub fn History.actions_in_newest_steps(self, count: Size) -> Size {
+  var first = @trimmed, steps = @undo_count
+  while first < @end {
+    if @starts_step[first] {
+      if steps <= count { break }
+      steps -= 1
+    }
+
+    first += 1
+  }
+
+  @end - first
+}
+
 // Returns the actions that could be redone, in the order that they were dispatched.
 pub spec fn History.undone(self) -> [Action] { @actions[@end..] }
 

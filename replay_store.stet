@@ -416,7 +416,8 @@ pub fn Store.computations(self) -> Int { @cache.computations }
 
 // Shortens the log to its newest `keep` actions, by replaying the older ones onto the checkpoint.
 // Pass the reducer that they were dispatched with. This costs one reduction for each action that it
-// removes, so it can be called after every dispatch. A step that loses an action can't be undone.
+// removes, so it can be called after every dispatch. A step that loses an action can't be undone,
+// so with undo, use `trim_steps`.
 pub fn Store.trim_log<State, Action, Selector, Value, Input, Effect: Owned>(
   edit self,
   keep: Size,
@@ -434,6 +435,17 @@ pub fn Store.trim_log<State, Action, Selector, Value, Input, Effect: Owned>(
   claim if (old self).remembers(reduce) { @remembers(reduce) }
 
   @history.trim(keep, reduce)
+}
+
+// Shortens the log to the newest `keep` steps that can be undone, each of them whole, or to all of
+// them if there are fewer. An open group counts once it has an action. The other actions go into
+// the checkpoint as in `trim_log`, and at the same cost, including the rest of a step that was cut.
+pub fn Store.trim_steps<State, Action, Selector, Value, Input, Effect: Owned>(
+  edit self,
+  keep: Size,
+  reduce: pure fn(take State, Action) -> Step<State, Effect> uses nothing,
+) {
+  @trim_log(@history.actions_in_newest_steps(keep), reduce)
 }
 
 // Frees the cached answers of selectors that have no subscriber. The cache keeps one answer for

@@ -1,5 +1,5 @@
-// Checks that undo and redo stay quick with a million actions logged. Each run of calls here would
-// take many seconds if every call replayed, searched or shifted the whole log.
+// Checks that undo, redo and trims stay quick with a million actions logged. Each run of calls here
+// would take many seconds if every call replayed, searched or shifted the whole log.
 
 import replay_store { Step, Store, are_equal, plain, replay }
 
@@ -97,9 +97,33 @@ fn edit_with_a_full_log() {
   check_replay(store)
 }
 
+fn add(take number: Int, more: Int) -> Step<Int, Int> { Step { state: number + more } }
+
+// First the newest step is very long, and then the oldest is.
+fn trim_by_steps_after_every_dispatch() {
+  var store = Mixer.new(0, plain(whole, are_equal))
+  deadline = Clock.monotonic() + 1s
+  store.open_group()
+  for _ in 0..2 {
+    repeat("trimming by steps", 1000, deadline, () => {
+      for _ in 0..1000 {
+        _ = store.dispatch(1, add)
+        store.trim_steps(1000, add)
+      }
+    })
+
+    store.close_group()
+  }
+
+  check_state(store, 2_000_000)
+  if store.checkpoint() != 1_999_000 { panic("the checkpoint is {store.checkpoint()}") }
+  if store.undo_count() != 1000 or store.redo_count() != 0 { panic("the counts are wrong") }
+}
+
 fn main() {
   hold_the_keys_down()
   for step_size in [1, 500] { undo_everything(step_size) }
   for distance in [1, 2, 5, 40] { go_back_and_forth(distance) }
   edit_with_a_full_log()
+  trim_by_steps_after_every_dispatch()
 }

@@ -36,6 +36,7 @@ type Call =
   | unsubscribe(Few)
   | trim_log(Few)
   | trim_log_by(Few)
+  | trim_steps(Size)
   | trim_cache
   | replace_selectors(Rules)
   | open_group
@@ -210,6 +211,11 @@ fn call_both(edit store: TillStore, edit model: Model, call: Call) {
       store.trim_log(max(store.log().size - count, 0), reduce)
       model.trimmed = min(model.trimmed + count, model.actions.size)
     }
+    :trim_steps(keep) => {
+      store.trim_steps(keep, reduce)
+      kept = model.step_sizes.last_items(min(keep, model.undo_count()))
+      model.trimmed = model.actions.size - kept.sum()
+    }
     :trim_cache => store.trim_cache()
     :replace_selectors(rules) => {
       model.rules = rules
@@ -256,7 +262,7 @@ test "a long session of drags, undos, redos and trims agrees with the model" (se
 
   var rng = random.new(seed)
   for _ in 0..40 {
-    kind = rng.below(11)
+    kind = rng.below(12)
     for _ in 0..=rng.below(if kind < 7 { 12 } else { 2 }) {
       call: Call = match kind {
         0..=2 => :dispatch(:ring_up(u8(rng.below(256))))
@@ -264,7 +270,8 @@ test "a long session of drags, undos, redos and trims agrees with the model" (se
         5 | 6 => :redo
         7 => :open_group
         8 | 9 => :close_group
-        else => :trim_log_by(rng.below(6))
+        10 => :trim_log_by(rng.below(6))
+        else => :trim_steps(max(store.undo_count() + 1 - rng.below(5), 0))
       }
 
       call_and_compare(edit store, edit model, call)
