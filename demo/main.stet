@@ -109,7 +109,7 @@ fn main() {
   send(edit editor, :rename("  Shed "))
   send(edit editor, :save)
 
-  editor.trim_log(1, reduce)
+  editor.trim_steps(1, reduce)
   replayed = replay(editor.checkpoint(), editor.log(), reduce)
   Console.print("log: {editor.log()}")
   Console.print("replay matches, with nothing written again: {replayed == editor.state()}")
