@@ -39,6 +39,7 @@
 - A subscription is a plain id that belongs to the store that made it.
 - The equality for states may differ from one checked dispatch to the next.
 - A trim neither counts nor frees the actions that could be redone.
+- Trimming to 0 steps takes all that an open group has so far, which doesn't count as cutting it.
 - A group that's trimmed before its first action has lost nothing, and can be undone.
 - Groups have no names. So once an undo or a redo has closed them, a late `close_group` closes whichever
   is open by then.

@@ -196,8 +196,14 @@ pub fn History.trim<State, Action, Effect: Owned>(
 // Returns how many actions there are in the newest `count` steps that can be undone, or in all of
 // them if there are fewer. It searches from the oldest, so it passes only what a trim would remove.
 pub fn History.actions_in_newest_steps(self, count: Size) -> Size {
+  claim result <= @log().size and (result == 0 or @starts_step[@end - result])
+  claim @starts_step[@end - result..@end].count(starts => starts) == min(count, @undo_count)
+
   var first = @trimmed, steps = @undo_count
   while first < @end {
+    invariant @trimmed <= first <= @end and min(count, @undo_count) <= steps <= @undo_count
+    invariant steps == @starts_step[first..@end].count(starts => starts)
+
     if @starts_step[first] {
       if steps <= count { break }
       steps -= 1

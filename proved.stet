@@ -104,6 +104,7 @@ pub type Call =
   | subscribe(Int)
   | unsubscribe(Subscription)
   | trim_log(Size)
+  | trim_steps(Size)
   | trim_cache
   | open_group
   | close_group
@@ -153,6 +154,7 @@ fn make_call(
     :subscribe(selector) => _ = store.subscribe(selector)
     :unsubscribe(subscription) => _ = store.unsubscribe(subscription)
     :trim_log(keep) => store.trim_log(keep, reduce)
+    :trim_steps(keep) => store.trim_steps(keep, reduce)
     :trim_cache => store.trim_cache()
     :open_group => store.open_group()
     :close_group => store.close_group()
@@ -275,7 +277,7 @@ fn follows_its_actions(
       done += 1
     } else if call is :undo | :redo {
       done += store.log().size - logged
-    } else if call is :trim_log(_) {
+    } else if call is :trim_log(_) | :trim_steps(_) {
       proof replays_in_two_parts(start, actions[..done - store.log().size], done - logged, reduce)
     }
   }
@@ -358,6 +360,49 @@ pub fn undo_and_redo_give_the_states_that_were(
   claim result
 
   matches_saved_states(start, first, calls, (take state, action) => reduce_by(steps, state, action))
+}
+
+fn undoes_a_drag(
+  edit store: AnyStore,
+  moves: [Int],
+  keep: Size,
+  reduce: pure fn(take Int, Int) -> Step<Int, Int> uses nothing,
+) -> Bool {
+  proved require store.remembers(reduce) and store.groups() == (0, false)
+  claim if keep > 0 and moves.size > 0 { result }
+
+  before = store.state()
+  proof store.is_on_its_timeline(reduce)
+  store.open_group()
+  for at, move in moves {
+    invariant store.remembers(reduce) and store.groups() == (1, at > 0)
+    invariant if keep > 0 {
+      store.timeline(reduce).get(store.undo_count() - min(at, 1)) == before
+    }
+
+    _ = store.dispatch(move, reduce)
+    store.trim_steps(keep, reduce)
+  }
+
+  store.close_group()
+  has_undone = store.undo(reduce) is not none
+  proof store.is_on_its_timeline(reduce)
+  has_undone and store.state() == before
+}
+
+// Someone makes a drag of any length in any store that has no group open, and trims by steps after
+// each move. If they keep even one step, undo takes back the whole drag.
+pub fn no_drag_is_too_long_to_undo(
+  edit store: AnyStore,
+  moves: [Int],
+  keep: Size,
+  steps: Table<Step<Int, Int>>,
+) -> Bool {
+  proved require store.remembers((state, action) => reduce_by(steps, state, action))
+  proved require store.groups() == (0, false)
+  claim if keep > 0 and moves.size > 0 { result }
+
+  undoes_a_drag(edit store, moves, keep, (take state, action) => reduce_by(steps, state, action))
 }
 
 // Someone saves any number of times in any store, by actions that leave its state alone. Their

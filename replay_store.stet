@@ -445,6 +445,27 @@ pub fn Store.trim_steps<State, Action, Selector, Value, Input, Effect: Owned>(
   keep: Size,
   reduce: pure fn(take State, Action) -> Step<State, Effect> uses nothing,
 ) {
+  // The log is the newest steps that were asked for, from the first action of the oldest of them.
+  claim @undo_count() == min(keep, (old self).undo_count())
+  claim @log().is_empty() or @history.step_starts()[0]
+  claim identical(@log(), (old self).log().last_items(@log().size))
+  claim @history.step_starts() == (old @history).step_starts().last_items(@log().size)
+
+  claim identical(self, Store { ..old self, history: @history })
+  claim identical(@state(), (old self).state()) and @groups() == (old self).groups()
+  claim identical(@undone(), (old self).undone()) and @redo_count() == (old self).redo_count()
+  claim identical(
+    @checkpoint(),
+    replayed(
+      (old self).checkpoint(),
+      (old self).log()[..(old self).log().size - @log().size],
+      reduce,
+    ),
+  )
+
+  claim if (old self).replays(reduce) { @replays(reduce) }
+  claim if (old self).remembers(reduce) { @remembers(reduce) }
+
   @trim_log(@history.actions_in_newest_steps(keep), reduce)
 }
 
