@@ -8,7 +8,7 @@ trap 'rm -r "$folder"' EXIT
 
 # Prints one of README's functions.
 from_readme() {
-  sed -n "/^fn $1(/,/^}/p" README.md | grep '' || { echo "README has no fn $1" >&2; exit 1; }
+  sed -n "/^fn $1[(<]/,/^}/p" README.md | grep '' || { echo "README has no fn $1" >&2; exit 1; }
 }
 
 cat > "$folder/sending.stet" << 'END'
@@ -50,3 +50,34 @@ END
 
 from_readme send >> "$folder/sending.stet"
 stet test "$folder/sending.stet"
+
+cat > "$folder/layers.stet" << 'END'
+import replay_store { Step, Store, are_equal, plain }
+
+type Layers = Map<Text, Int>
+type Drawing = Store<Layers, Text, (), Int, Int>
+
+fn to_front(take layers: Layers, name: Text) -> Step<Layers, Text> {
+  layer = layers[name]
+  layers.retain((other, _) => other != name)
+  layers[name] = layer
+  Step { state: layers, effects: [name] }
+}
+
+fn size_of(layers: Layers, _selector: ()) -> Int { layers.size }
+fn counts(store: Drawing) -> (Int, Int) { (store.undo_count(), store.redo_count()) }
+
+test "are_equal loses a change of order, and README's equality keeps it" {
+  var store = Drawing.new(Map.of_pairs([("sky", 1), ("sun", 2)]), plain(size_of, are_equal))
+  expect store.dispatch_checked("sky", are_equal, to_front).effects == ["sky"]
+  expect store.state().keys() == ["sky", "sun"] and counts(store) == (0, 0)
+
+  for _ in 0..2 {
+    expect store.dispatch_checked("sky", is_same_in_order, to_front).effects == ["sky"]
+    expect store.state().keys() == ["sun", "sky"] and counts(store) == (1, 0)
+  }
+}
+END
+
+from_readme is_same_in_order >> "$folder/layers.stet"
+stet test "$folder/layers.stet"
