@@ -77,6 +77,25 @@ test "are_equal loses a change of order, and README's equality keeps it" {
     expect store.state().keys() == ["sun", "sky"] and counts(store) == (1, 0)
   }
 }
+
+type Few = Int where 0 <= it < 3
+
+fn replace_all(take _layers: Layers, entries: List<(Text, Int)>) -> Step<Layers, ()> {
+  Step { state: Map.of_pairs(entries) }
+}
+
+test "a checked action loses no change to a map, and is a step only if it makes one" (
+  edits: List<List<(Few, Few)>>,
+) {
+  var store = Store<Layers, List<(Text, Int)>, (), Int, Int>.new(Map(), plain(size_of, are_equal))
+  for drawn in edits {
+    entries = drawn.map(((name, layer)) => ("{name}", Int(layer)))
+    wanted = Map.of_pairs(entries).into_list()
+    steps = store.undo_count() + if wanted == store.state().into_list() { 0 } else { 1 }
+    _ = store.dispatch_checked(entries, is_same_in_order, replace_all)
+    expect store.state().into_list() == wanted and store.undo_count() == steps
+  }
+}
 END
 
 from_readme is_same_in_order >> "$folder/layers.stet"
