@@ -1,9 +1,7 @@
 # Notes
 
 ## Open questions about the spec
-- A checked action may change the state in a way that my equality overlooks. The ticket keeps it out of
-  the log, and doesn't say which state I then have. Keeping the change would break rules 1 and 8, so
-  the store keeps the state from before, and I still get the effects. Is losing that change what you want?
+None.
 
 ## Rules that must always hold
 1. Replaying my log from its checkpoint gives exactly the state that I have now, after any mix of
@@ -26,6 +24,7 @@
    state, and asking for the counts doesn't get slower as the log grows.
 10. A checked action that changes nothing, by my equality for states, costs me no undo, no redo and no
     room in the log. A checked dispatch copies the state at most once, and keeps no copy afterwards.
+    A change that my equality overlooks is lost, and I keep the earlier state, since rule 1 comes first.
 11. Trimming by steps never cuts a step, and leaves me the newest steps that I asked to keep, however
     long they are. It's cheap enough to call after every dispatch.
 

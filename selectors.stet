@@ -55,6 +55,8 @@ pub fn Selectors.fresh(self, state: State, selector: Selector) -> Value {
   @compute(@input_of(state, selector))
 }
 
+// This overlooks the order of a Map or a Set, the sign of a float's zero, and whatever a type's own
+// `equals` ignores. A checked dispatch loses such a change, and a subscriber doesn't hear of it.
 pub fn are_equal<T: Equal>(a: T, b: T) -> Bool { a == b }
 
 fn never_same<T>(_a: T, _b: T) -> Bool { false }

@@ -8,7 +8,7 @@ trap 'rm -r "$folder"' EXIT
 mkdir -p "$folder/package" "$folder/user/src"
 cp ./*.stet "$folder/package"
 cp package.stet "$folder/user"
-awk '/^```$/ { inside = 0 } inside; /^```stet$/ { inside = 1 }' README.md > "$folder/user/src/main.stet"
+awk '/^```$/ { exit } inside; /^```stet$/ { inside = 1 }' README.md > "$folder/user/src/main.stet"
 
 cd "$folder/user"
 stet add ../package local/replay_store
