@@ -88,6 +88,31 @@ test "and when a subscriber does" with Screen = FakeScreen { answers: [Action { 
   send(edit store, Action { more: 1 })
   for subscription in [a, b] { expect changes(Screen.shown, subscription) == [(0, 1), (1, 11)] }
 }
+
+fn Action.total(self) -> Int { Int(@more) + @effects.sum(effect => effect.total()) }
+
+test "whoever dispatches, no action is lost and every subscriber follows the state to its end" (
+  actions: List<Action>,
+  answers: List<Action?>,
+) with Screen = FakeScreen { answers } {
+  var store = new_store()
+  subscriptions = List.filled_by(3, _ => store.subscribe(()))
+  for at, action in actions {
+    send(edit store, action)
+    answered = answers.first_items(Screen.shown.size).sum(answer => answer?.total() else 0)
+    expect store.state() == actions[..at + 1].sum(sent => sent.total()) + answered
+
+    for subscription in subscriptions {
+      var showing = 0
+      for (previous, value) in changes(Screen.shown, subscription) {
+        expect previous == showing
+        showing = value
+      }
+
+      expect showing == store.state()
+    }
+  }
+}
 END
 
 from_readme send >> "$folder/sending.stet"
