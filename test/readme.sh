@@ -15,7 +15,7 @@ stet add ../package local/replay_store
 stet run src/main.stet > printed
 
 diff -u - printed << 'END'
-switch_boiler(true)
 19.25 -> 18.75
+switch_boiler(true)
 replays: true
 END
