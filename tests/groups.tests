@@ -33,12 +33,42 @@ test "undo closes an open group, and tells no step from one that notifies nobody
   expect counts(store) == (2, 0)
 }
 
-test "undo and redo close every group even if they find no step" {
+test "a redo that finds no step doesn't break up a drag" {
+  var store = Counter.new(0, parts())
+  store.open_group()
+  send(edit store, List.filled(10, 1))
+  expect store.redo(add) is none
+  send(edit store, List.filled(490, 1))
+  store.close_group()
+  expect counts(store) == (1, 0)
+  expect store.undo(add) == [] and store.state() == 0
+}
+
+test "an undo that finds no step leaves every group open, and one that finds a step doesn't" {
   var store = Counter.new(0, parts())
   for _ in 0..2 { store.open_group() }
-  expect (if each(true, false) { store.undo(add) } else { store.redo(add) }) is none
-  send(edit store, [1, 2])
+  expect store.undo(add) is none
+  for action in [1, 2] {
+    send(edit store, [action])
+    store.close_group()
+  }
+
+  expect counts(store) == (1, 0)
+  store.open_group()
+  expect store.undo(add) == [] and store.state() == 0
+  send(edit store, [4, 8])
   expect counts(store) == (2, 0)
+}
+
+test "undo and redo close every group if they find a step" {
+  var store = Counter.new(0, parts())
+  send(edit store, [1, 2])
+  expect store.undo(add) == []
+  for _ in 0..2 { store.open_group() }
+  expect (if each(true, false) { store.undo(add) } else { store.redo(add) }) == []
+  steps = store.undo_count()
+  send(edit store, [4, 8])
+  expect counts(store) == (steps + 2, 0)
 }
 
 fn double(_number: Int, take action: Int) -> Int? {

@@ -48,3 +48,19 @@ test "an open group counts as a step once it has an action, and stays open" {
   expect counts(store) == (1, 0)
   expect store.undo(add) == [] and store.state() == 3
 }
+
+test "an open group that's trimmed away can't be undone, with whatever it gains later" {
+  var store = Counter.new(0, parts())
+  store.open_group()
+  send(edit store, [1, 2])
+  store.trim_steps(0, add)
+  expect store.undo(add) is none
+  send(edit store, [4])
+  store.close_group()
+  expect store.state() == 7 and store.log() == [4] and counts(store) == (0, 0)
+
+  send(edit store, [8])
+  store.trim_steps(5, add)
+  expect store.checkpoint() == 7 and store.log() == [8]
+  expect store.undo(add) == [] and store.state() == 7
+}
