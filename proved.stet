@@ -329,11 +329,9 @@ fn matches_saved_states(
     match call {
       :open_group => open_groups += 1
       :close_group => open_groups = max(open_groups - 1, 0)
-      :undo | :redo => {
+      :undo | :redo if has_moved => {
         open_groups = 0
-        if has_moved {
-          now += if call is :undo { -1 } else { 1 }
-        }
+        now += if call is :undo { -1 } else { 1 }
       }
       else => {}
     }

@@ -262,13 +262,8 @@ pub fn Store.undo<State, Action, Selector, Value, Input, Effect: Owned>(
 
   claim (result is none) == ((old self).undo_count() == 0)
   claim if result is not none { @undo_count() == (old self).undo_count() - 1 }
-  claim identical(@timeline(reduce), (old self).timeline(reduce)) and @groups() == (0, false)
-  claim if result is none {
-    identical(self, Store { ..old self, history: @history })
-      and identical(@state(), (old self).state())
-      and @log().size == (old self).log().size
-  }
-
+  claim identical(@timeline(reduce), (old self).timeline(reduce))
+  claim if result is none { identical(self, old self) } else { @groups() == (0, false) }
   claim identical(@checkpoint(), (old self).checkpoint())
   claim identical(@log() + @undone(), (old self).log() + (old self).undone())
   claim if (old self).remembers(reduce) { @remembers(reduce) and @replays(reduce) }
@@ -298,13 +293,8 @@ pub fn Store.redo<State, Action, Selector, Value, Input, Effect: Owned>(
 
   claim (result is none) == ((old self).redo_count() == 0)
   claim if result is not none { @undo_count() == (old self).undo_count() + 1 }
-  claim identical(@timeline(reduce), (old self).timeline(reduce)) and @groups() == (0, false)
-  claim if result is none {
-    identical(self, Store { ..old self, history: @history })
-      and identical(@state(), (old self).state())
-      and @log().size == (old self).log().size
-  }
-
+  claim identical(@timeline(reduce), (old self).timeline(reduce))
+  claim if result is none { identical(self, old self) } else { @groups() == (0, false) }
   claim identical(@checkpoint(), (old self).checkpoint())
   claim identical(@log() + @undone(), (old self).log() + (old self).undone())
   claim if (old self).remembers(reduce) { @remembers(reduce) and @replays(reduce) }

@@ -121,16 +121,16 @@ fn Model.undo_count(self) -> Int {
 }
 
 fn Model.undo(edit self) -> List<Notification<Query, Value>>? {
-  @groups.clear()
   if @undo_count() == 0 { return none }
+  @groups.clear()
   left = @actions.size - @step_sizes.remove(@step_sizes.size - 1)
   @undone.push(Undone { actions: @actions.split_off(left), states: @states.split_off(left + 1) })
   @notify()
 }
 
 fn Model.redo(edit self) -> List<Notification<Query, Value>>? {
-  @groups.clear()
   step = try @undone.pop()
+  @groups.clear()
   @step_sizes.push(step.actions.size)
   @actions.extend(step.actions)
   @states.extend(step.states)
