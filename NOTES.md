@@ -27,6 +27,7 @@ None.
     A change that my equality overlooks is lost, and I keep the earlier state, since rule 1 comes first.
 11. Trimming by steps never cuts a step, and leaves me the newest steps that I asked to keep, however
     long they are. It's cheap enough to call after every dispatch.
+12. An undo or a redo that finds no step changes nothing, so my open groups stay open.
 
 ## Other rules that a user would notice
 - A store keeps the functions that answer its selectors. For those alone, the owner has overruled the

@@ -113,8 +113,8 @@ pub fn History.undo<State, Action, Effect: Owned>(
 ) -> Bool {
   claim if (old self).remembers(reduce) { @remembers(reduce) }
 
-  @close_every_group()
   if @undo_count == 0 { return false }
+  @close_every_group()
   in_log = @starts_step[@trimmed..@end].find_last_where(starts => starts)
     else panic("a step that's counted is in the log")
   start = @trimmed + in_log
@@ -132,8 +132,8 @@ pub fn History.redo<State, Action, Effect: Owned>(
 ) -> Bool {
   claim if (old self).remembers(reduce) { @remembers(reduce) }
 
-  @close_every_group()
   if @end == @actions.size { return false }
+  @close_every_group()
   var next = @end + 1
   while next < @actions.size and not @starts_step[next] { next += 1 }
   proof replays_in_two_parts(@checkpoint, @actions[@trimmed..next], @end - @trimmed, reduce)

@@ -249,8 +249,8 @@ pub fn Store.open_group(edit self) { @history.open_group() }
 pub fn Store.close_group(edit self) { @history.close_group() }
 
 // Closes every group, takes back the newest step, and returns the notifications that are due, as a
-// dispatch would. It returns none if there's no step. Pass the reducer that the actions were
-// dispatched with.
+// dispatch would. If there's no step, it changes nothing and returns none, so groups stay open.
+// Pass the reducer that the actions were dispatched with.
 //
 // It issues no effect, so those that the step caused are the caller's to reverse.
 pub fn Store.undo<State, Action, Selector, Value, Input, Effect: Owned>(
@@ -283,7 +283,8 @@ pub fn Store.undo<State, Action, Selector, Value, Input, Effect: Owned>(
 }
 
 // Closes every group, puts back the step that was undone last, and returns the notifications that
-// are due, or none if there's no step. It runs no middleware and issues no effect.
+// are due. If there's no step, it changes nothing and returns none, so groups stay open. It runs no
+// middleware and issues no effect.
 pub fn Store.redo<State, Action, Selector, Value, Input, Effect: Owned>(
   edit self,
   reduce: pure fn(take State, Action) -> Step<State, Effect> uses nothing,
