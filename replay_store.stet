@@ -321,7 +321,7 @@ pub fn Store.undo_count(self) -> Int { @history.undo_count }
 pub fn Store.redo_count(self) -> Int { @history.redo_count }
 
 // Answers a selector for the current state, from the cache if its input hasn't changed. The answer
-// is a copy, so put a large one in a Frozen.
+// is a copy, so have a selector that computes a large one return it in a Frozen.
 pub fn Store.select(edit self, selector: Selector) -> Value {
   claim identical(self, Store { ..old self, cache: @cache })
   claim if (old self).is_sound() and @selectors().is_exact() {

@@ -7,7 +7,7 @@ folder=$(mktemp -d tmp/large_state.XXXXXX)
 trap 'rm -r "$folder"' EXIT
 
 check_with() {
-  for layout in frozen frozen_in_pieces frozen_and_left_alone; do
+  for layout in unfrozen frozen_in_pieces frozen_and_left_alone; do
     timeout 5 "$@" "$layout" || { echo "$1 panicked on $layout, or took over 5 s."; exit 1; }
   done
 }
