@@ -6,18 +6,22 @@ import replay_store { Step, Store, are_equal, plain }
 type Layout = unfrozen | frozen | frozen_in_pieces | frozen_and_left_alone
 type Cells = List<Int>
 
-fn bump(take cells: Cells, at: Int) -> Step<Cells, ()> {
-  cells[at] += 1
+fn mark_cell(edit cells: Cells, at: Int) {
+  if edit cells.get(at) is some(cell) { cell = 1 }
+}
+
+fn mark(take cells: Cells, at: Int) -> Step<Cells, ()> {
+  mark_cell(edit cells, at)
   Step { state: cells }
 }
 
-fn bump_frozen(take cells: Frozen<Cells>, at: Int) -> Step<Frozen<Cells>, ()> {
-  cells.edit_value(inside => inside[at] += 1)
+fn mark_frozen(take cells: Frozen<Cells>, at: Int) -> Step<Frozen<Cells>, ()> {
+  cells.edit_value(inside => mark_cell(edit inside, at))
   Step { state: cells }
 }
 
-fn bump_piece(take pieces: List<Frozen<Cells>>, at: Int) -> Step<List<Frozen<Cells>>, ()> {
-  pieces[at].edit_value(inside => inside[0] += 1)
+fn mark_piece(take pieces: List<Frozen<Cells>>, at: Int) -> Step<List<Frozen<Cells>>, ()> {
+  if edit pieces.get(at) is some(piece) { piece.edit_value(inside => mark_cell(edit inside, 0)) }
   Step { state: pieces }
 }
 
@@ -53,9 +57,9 @@ fn main() {
     layout = Layout.from_name(name.utf8_lossy()) else panic("that isn't a layout")
     Console.print(layout.name)
     match layout {
-      :unfrozen => time_calls(zeros(1_000_000), bump)
-      :frozen => time_calls(Frozen.of(zeros(1_000_000)), bump_frozen)
-      :frozen_in_pieces => time_calls(List.filled_by(1000, _ => Frozen.of(zeros(1000))), bump_piece)
+      :unfrozen => time_calls(zeros(1_000_000), mark)
+      :frozen => time_calls(Frozen.of(zeros(1_000_000)), mark_frozen)
+      :frozen_in_pieces => time_calls(List.filled_by(1000, _ => Frozen.of(zeros(1000))), mark_piece)
       :frozen_and_left_alone => time_calls(Sheet { cells: Frozen.of(zeros(1_000_000)) }, move_to)
     }
   }
