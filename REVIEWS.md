@@ -1,4 +1,5 @@
 # Reviews
+The owner has since settled gaps 1, 3, 8, 9 and 12 below. README.md says what holds today.
 
 ## 2027-01-06: the whole library, after the checked dispatch
 **No bug found.**
