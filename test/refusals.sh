@@ -62,6 +62,7 @@ for statement in \
   '_ = store.dispatch_checked(1, are_equal, ARG)' \
   '_ = store.dispatch_checked_through(1, (_, take action) => action, are_equal, ARG)' \
   'store.trim_log(0, ARG)' \
+  'store.trim_steps(0, ARG)' \
   '_ = store.undo(ARG)' \
   '_ = store.redo(ARG)' \
   '_ = replay(0, [1], ARG)' \

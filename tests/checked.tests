@@ -1,4 +1,4 @@
-import replay_store { Step, Store, are_equal, plain, replay }
+import replay_store { Step, Store, are_equal, plain, replay, scope }
 import ./counter { Counter, add, change, counts, part_of, parts, send }
 
 // Makes a checked dispatch of each action, and expects its own effect and no other.
@@ -126,6 +126,25 @@ test "even == can overlook a change, such as the sign of a zero" {
   var store = Store<F64, F64, (), F64, F64>.new(0.0, plain(whole, are_equal))
   _ = store.dispatch_checked(-1.0, are_equal, scale)
   expect store.log() == [] and store.state().bits() == 0
+}
+
+data Tally { number: Int, ratio: F64 }
+
+fn add_to_tally(take tally: Tally, more: Int) -> Step<Tally, Int> {
+  effects = scope(edit tally.number, more, add, effect => effect)
+  Step { state: tally, effects }
+}
+
+fn number_of(tally: Tally, _selector: ()) -> Int { tally.number }
+
+test "with a NaN in the state, == takes every action for a change" {
+  start = Tally { number: 0, ratio: 0.0 / 0.0 }
+  var store = Store<Tally, Int, (), Int, Int>.new(start, plain(number_of, are_equal))
+  for more in [1, 2] { _ = store.dispatch(more, add_to_tally) }
+  expect store.undo(add_to_tally) == [] and store.undo_count() == 1 and store.redo_count() == 1
+
+  expect store.dispatch_checked(0, are_equal, add_to_tally).effects == [0]
+  expect store.log() == [1, 0] and store.undo_count() == 2 and store.redo_count() == 0
 }
 
 fn never_same(_a: Int, _b: Int) -> Bool { false }

@@ -71,6 +71,30 @@ test "undo and redo close every group if they find a step" {
   expect counts(store) == (steps + 2, 0)
 }
 
+test "a late close of a group that undo has closed ends the next one" {
+  var store = Counter.new(0, parts())
+  store.open_group()
+  send(edit store, [1])
+  expect store.undo(add) == []
+  store.open_group()
+  send(edit store, [2, 4])
+  store.close_group()
+  send(edit store, [8, 16])
+  store.close_group()
+  expect store.state() == 30 and counts(store) == (3, 0)
+  for state in [14, 6, 0] { expect store.undo(add) == [] and store.state() == state }
+}
+
+test "someone who subscribes in the middle of a group hears once when it's undone" {
+  var store = Counter.new(0, parts())
+  store.open_group()
+  send(edit store, [1, 2])
+  mine = store.subscribe(:number)
+  expect store.dispatch(4, add).notifications == [change(mine, 3, 7)]
+  store.close_group()
+  expect store.undo(add) == [change(mine, 7, 0)]
+}
+
 fn double(_number: Int, take action: Int) -> Int? {
   if action == 0 { none } else { 2 * action }
 }

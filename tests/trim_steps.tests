@@ -35,6 +35,25 @@ test "it removes the rest of a step that was cut, and leaves what can be redone"
   expect store.redo(add) == [] and store.state() == 63
 }
 
+test "it counts only the steps that can be undone, including those that have been redone" {
+  var store = Counter.new(0, parts())
+  send(edit store, [1, 2])
+  store.open_group()
+  send(edit store, [4, 8])
+  store.close_group()
+  send(edit store, [16])
+  for _ in 0..2 { expect store.undo(add) == [] }
+  store.trim_steps(1, add)
+  expect store.checkpoint() == 1 and store.log() == [2] and counts(store) == (1, 2)
+
+  for _ in 0..2 { expect store.redo(add) == [] }
+  expect store.state() == 31 and counts(store) == (3, 0)
+  store.trim_steps(2, add)
+  expect store.checkpoint() == 3 and store.log() == [4, 8, 16]
+  for state in [15, 3] { expect store.undo(add) == [] and store.state() == state }
+  expect store.undo(add) is none
+}
+
 test "an open group counts as a step once it has an action, and stays open" {
   var store = Counter.new(0, parts())
   send(edit store, [1, 2])

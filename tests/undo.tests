@@ -1,4 +1,4 @@
-import replay_store { Step, Store, are_equal, memoised, plain }
+import replay_store { Notification, Step, Store, are_equal, memoised, plain }
 import ./counter { Counter, add, change, counts, part_of, parts, send }
 
 test "undo and redo move a step at a time, until a dispatch discards what could be redone" {
@@ -57,4 +57,33 @@ test "an action that can't be copied can be undone, redone and checked" {
   }
 
   expect store.log().map(voucher => voucher.cents) == [5, 2]
+}
+
+test "a copy of a store has its own log, redos and subscribers" {
+  var store = Counter.new(0, parts())
+  mine = store.subscribe(:number)
+  send(edit store, [1, 2, 4])
+  expect store.undo(add) == [change(mine, 7, 3)]
+
+  var other = copy store
+  expect other.dispatch(10, add).notifications == [change(mine, 3, 13)]
+  expect other.log() == [1, 2, 10] and counts(other) == (3, 0)
+  expect store.redo(add) == [change(mine, 3, 7)] and store.log() == [1, 2, 4]
+}
+
+type Widths = Map<Int, Int>
+
+fn draw(take widths: Widths, shape: (Int, Int)) -> Step<Widths, ()> {
+  widths[shape.0] = shape.1
+  Step { state: widths }
+}
+
+fn width_of(widths: Widths, id: Int) -> Int? { widths.get(id) }
+
+test "a subscriber's selector is asked about states from before it subscribed" {
+  var store = Store<Widths, (Int, Int), Int, Int?, Int?>.new(Map(), plain(width_of, are_equal))
+  _ = store.dispatch((7, 40), draw)
+  subscription = store.subscribe(7)
+  expect store.undo(draw) == [Notification { subscription, selector: 7, previous: 40, value: none }]
+  expect store.redo(draw) == [Notification { subscription, selector: 7, previous: none, value: 40 }]
 }
