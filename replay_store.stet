@@ -12,7 +12,7 @@ part reducers, selectors
 
 import ./cache { Cache }
 import ./history { History, is_on_timeline }
-import ./subscribers { Subscribers, Watch, are_for, are_in_order, is_due, is_served }
+import ./subscribers { Subscribers, Watch, are_for, are_in_order, is_served }
 
 // A Selector names something to read from the state, a Value is its answer, and an Input is what a
 // memoised selector computes that from. Each is usually a variant.
@@ -82,8 +82,6 @@ pub fn Store.dispatch<State, Action, Selector, Value, Input, Effect: Owned>(
   reduce: pure fn(take State, Action) -> Step<State, Effect> uses nothing,
 ) -> Outcome<Effect, Selector, Value> {
   spec step = reduce((old self).state(), old action)
-  spec watches = old @subscribers.watches
-  spec selectors = (old self).selectors()
 
   claim identical(@state(), step.state) and identical(result.effects, step.effects)
   claim identical(@log(), (old self).log() + [old action]) and @undone().size == 0
@@ -91,20 +89,10 @@ pub fn Store.dispatch<State, Action, Selector, Value, Input, Effect: Owned>(
   claim @history.step_starts() == (old @history).step_starts() + [not old @history.is_mid_step]
   claim if (old self).replays(reduce) { @replays(reduce) }
   claim if (old self).remembers(reduce) { @remembers(reduce) }
-  claim are_in_order(result.notifications) and are_for(result.notifications, watches)
-  claim every id: Int { @subscribers.watches.has(id) == watches.has(id) }
-  claim if (old self).is_sound() and selectors.is_exact() {
-    @is_sound()
-      and (every id, before in watches {
-        is_served(id, before, @subscribers.watches[id], result.notifications, @state(), selectors)
-      })
-      and every due in result.notifications { is_due(due, watches, @state(), selectors) }
-  }
+  claim every id: Int { @has_served(id, old self, result.notifications) }
 
   effects = @history.apply(action, reduce)
-  @cache.note_change()
-  notifications = @subscribers.notify(@history.state, edit @cache)
-  Outcome { effects, notifications }
+  Outcome { effects, notifications: @notify_of_change() }
 }
 
 // Dispatches the action that the middleware returns in place of this one. If it returns none, the
@@ -118,9 +106,6 @@ pub fn Store.dispatch_through<State, Action, Selector, Value, Input, Effect: Own
   middleware: fn(State, take Action) -> Action?,
   reduce: pure fn(take State, Action) -> Step<State, Effect> uses nothing,
 ) -> Outcome<Effect, Selector, Value>? {
-  spec watches = old @subscribers.watches
-  spec selectors = (old self).selectors()
-
   claim if (old self).replays(reduce) { @replays(reduce) }
   claim if (old self).remembers(reduce) { @remembers(reduce) }
   claim if result is none { identical(self, old self) }
@@ -136,16 +121,7 @@ pub fn Store.dispatch_through<State, Action, Selector, Value, Input, Effect: Own
   }
 
   claim if result is some(outcome) {
-    are_in_order(outcome.notifications) and are_for(outcome.notifications, watches)
-  }
-
-  claim every id: Int { @subscribers.watches.has(id) == watches.has(id) }
-  claim if result is some(outcome) and (old self).is_sound() and selectors.is_exact() {
-    @is_sound()
-      and (every id, before in watches {
-        is_served(id, before, @subscribers.watches[id], outcome.notifications, @state(), selectors)
-      })
-      and every due in outcome.notifications { is_due(due, watches, @state(), selectors) }
+    every id: Int { @has_served(id, old self, outcome.notifications) }
   }
 
   passed = try middleware(@history.state, action)
@@ -162,8 +138,6 @@ pub fn Store.dispatch_checked<State, Action, Selector, Value, Input, Effect: Own
   reduce: pure fn(take State, Action) -> Step<State, Effect> uses nothing,
 ) -> Outcome<Effect, Selector, Value> {
   spec step = reduce((old self).state(), old action)
-  spec watches = old @subscribers.watches
-  spec selectors = (old self).selectors()
 
   claim identical(result.effects, step.effects)
   claim if is_same((old self).state(), step.state) {
@@ -178,20 +152,14 @@ pub fn Store.dispatch_checked<State, Action, Selector, Value, Input, Effect: Own
   claim identical(@checkpoint(), (old self).checkpoint())
   claim if (old self).replays(reduce) { @replays(reduce) }
   claim if (old self).remembers(reduce) { @remembers(reduce) }
-  claim are_in_order(result.notifications) and are_for(result.notifications, watches)
-  claim every id: Int { @subscribers.watches.has(id) == watches.has(id) }
-  claim if (old self).is_sound() and selectors.is_exact() {
-    @is_sound()
-      and (every id, before in watches {
-        is_served(id, before, @subscribers.watches[id], result.notifications, @state(), selectors)
-      })
-      and every due in result.notifications { is_due(due, watches, @state(), selectors) }
-  }
+  claim every id: Int { @has_served(id, old self, result.notifications) }
 
   effects = @history.apply_checked(action, is_same, reduce)
-  @cache.note_change()
-  notifications = @subscribers.notify(@history.state, edit @cache)
-  Outcome { effects, notifications }
+
+  // Even if the state was kept, the subscribers' equality decides who's due a notification, just as
+  // after an ordinary dispatch that changes nothing. Noting a change that didn't happen is safe,
+  // since it only has each selector's input picked and compared again.
+  Outcome { effects, notifications: @notify_of_change() }
 }
 
 // A checked dispatch of the action that the middleware returns, as in `dispatch_through`. The
@@ -203,9 +171,6 @@ pub fn Store.dispatch_checked_through<State, Action, Selector, Value, Input, Eff
   is_same: pure fn(State, State) -> Bool uses nothing,
   reduce: pure fn(take State, Action) -> Step<State, Effect> uses nothing,
 ) -> Outcome<Effect, Selector, Value>? {
-  spec watches = old @subscribers.watches
-  spec selectors = (old self).selectors()
-
   claim if (old self).replays(reduce) { @replays(reduce) }
   claim if (old self).remembers(reduce) { @remembers(reduce) }
   claim if result is none { identical(self, old self) }
@@ -225,16 +190,7 @@ pub fn Store.dispatch_checked_through<State, Action, Selector, Value, Input, Eff
   }
 
   claim if result is some(outcome) {
-    are_in_order(outcome.notifications) and are_for(outcome.notifications, watches)
-  }
-
-  claim every id: Int { @subscribers.watches.has(id) == watches.has(id) }
-  claim if result is some(outcome) and (old self).is_sound() and selectors.is_exact() {
-    @is_sound()
-      and (every id, before in watches {
-        is_served(id, before, @subscribers.watches[id], outcome.notifications, @state(), selectors)
-      })
-      and every due in outcome.notifications { is_due(due, watches, @state(), selectors) }
+    every id: Int { @has_served(id, old self, outcome.notifications) }
   }
 
   passed = try middleware(@history.state, action)
@@ -257,9 +213,6 @@ pub fn Store.undo<State, Action, Selector, Value, Input, Effect: Owned>(
   edit self,
   reduce: pure fn(take State, Action) -> Step<State, Effect> uses nothing,
 ) -> List<Notification<Selector, Value>>? {
-  spec watches = old @subscribers.watches
-  spec selectors = (old self).selectors()
-
   claim (result is none) == ((old self).undo_count() == 0)
   claim if result is not none { @undo_count() == (old self).undo_count() - 1 }
   claim identical(@timeline(reduce), (old self).timeline(reduce))
@@ -267,19 +220,12 @@ pub fn Store.undo<State, Action, Selector, Value, Input, Effect: Owned>(
   claim identical(@checkpoint(), (old self).checkpoint())
   claim identical(@log() + @undone(), (old self).log() + (old self).undone())
   claim if (old self).remembers(reduce) { @remembers(reduce) and @replays(reduce) }
-  claim if result is some(due) { are_in_order(due) and are_for(due, watches) }
-  claim every id: Int { @subscribers.watches.has(id) == watches.has(id) }
-  claim if result is some(notifications) and (old self).is_sound() and selectors.is_exact() {
-    @is_sound()
-      and (every id, before in watches {
-        is_served(id, before, @subscribers.watches[id], notifications, @state(), selectors)
-      })
-      and every due in notifications { is_due(due, watches, @state(), selectors) }
+  claim if result is some(due) {
+    every id: Int { @has_served(id, old self, due) }
   }
 
   if not @history.undo(reduce) { return none }
-  @cache.note_change()
-  @subscribers.notify(@history.state, edit @cache)
+  @notify_of_change()
 }
 
 // Closes every group, puts back the step that was undone last, and returns the notifications that
@@ -289,9 +235,6 @@ pub fn Store.redo<State, Action, Selector, Value, Input, Effect: Owned>(
   edit self,
   reduce: pure fn(take State, Action) -> Step<State, Effect> uses nothing,
 ) -> List<Notification<Selector, Value>>? {
-  spec watches = old @subscribers.watches
-  spec selectors = (old self).selectors()
-
   claim (result is none) == ((old self).redo_count() == 0)
   claim if result is not none { @undo_count() == (old self).undo_count() + 1 }
   claim identical(@timeline(reduce), (old self).timeline(reduce))
@@ -299,17 +242,17 @@ pub fn Store.redo<State, Action, Selector, Value, Input, Effect: Owned>(
   claim identical(@checkpoint(), (old self).checkpoint())
   claim identical(@log() + @undone(), (old self).log() + (old self).undone())
   claim if (old self).remembers(reduce) { @remembers(reduce) and @replays(reduce) }
-  claim if result is some(due) { are_in_order(due) and are_for(due, watches) }
-  claim every id: Int { @subscribers.watches.has(id) == watches.has(id) }
-  claim if result is some(notifications) and (old self).is_sound() and selectors.is_exact() {
-    @is_sound()
-      and (every id, before in watches {
-        is_served(id, before, @subscribers.watches[id], notifications, @state(), selectors)
-      })
-      and every due in notifications { is_due(due, watches, @state(), selectors) }
+  claim if result is some(due) {
+    every id: Int { @has_served(id, old self, due) }
   }
 
   if not @history.redo(reduce) { return none }
+  @notify_of_change()
+}
+
+// Ends each call that may have changed the state, and returns the notifications that are due. The
+// cache is told first, or it would give the answers for the earlier state.
+fn Store.notify_of_change(edit self) -> List<Notification<Selector, Value>> {
   @cache.note_change()
   @subscribers.notify(@history.state, edit @cache)
 }
@@ -341,8 +284,7 @@ pub fn Store.replace_selectors(
   spec watches = old @subscribers.watches
 
   claim identical(@selectors(), old selectors) and identical(@history, old @history)
-  claim are_in_order(result) and are_for(result, watches)
-  claim every id: Int { @subscribers.watches.has(id) == watches.has(id) }
+  claim every id: Int { @has_served(id, old self, result) }
   claim every id, before in watches {
     identical(@subscribers.watches[id].selector, before.selector)
   }
@@ -354,14 +296,8 @@ pub fn Store.replace_selectors(
 
   claim 0 <= @computations() - (old self).computations() <= watches.size
 
-  // This holds even if the old functions had left a stale answer.
-  claim if @selectors().is_exact() {
-    @is_sound()
-      and (every id, before in watches {
-        is_served(id, before, @subscribers.watches[id], result, @state(), @selectors())
-      })
-      and every due in result { is_due(due, watches, @state(), @selectors()) }
-  }
+  // Unlike the other calls, this one is exact even if the old functions had left a stale answer.
+  claim every id: Int { @has_served_exactly(id, old self, result) }
 
   @cache.replace_selectors(selectors)
   @subscribers.notify(@history.state, edit @cache)
@@ -471,6 +407,39 @@ pub fn Store.trim_cache(edit self) {
   }
 
   @cache.keep_only(@subscribers.selectors())
+}
+
+// What a call promises of the notifications that it returns, where `before` is the store that it
+// was made on. They're in order and for current subscribers, and nobody's subscription has begun or
+// ended. If the cache held nothing stale, they're exact too.
+//
+// This speaks of one id, and each claim supplies the `every`. An `every` in here would have to be
+// proved not to panic, which a user's selectors may.
+spec fn Store.has_served(
+  self,
+  id: Int,
+  before: Store<State, Action, Selector, Value, Input>,
+  notifications: [Notification<Selector, Value>],
+) -> Bool {
+  are_in_order(notifications)
+    and are_for(notifications, before.subscribers.watches)
+    and @subscribers.watches.has(id) == before.subscribers.watches.has(id)
+    and if before.is_sound() { @has_served_exactly(id, before, notifications) }
+}
+
+// Unless the selectors hide a change, no answer is stale, and a subscriber with this id was
+// notified just if its part differs.
+spec fn Store.has_served_exactly(
+  self,
+  id: Int,
+  before: Store<State, Action, Selector, Value, Input>,
+  notifications: [Notification<Selector, Value>],
+) -> Bool {
+  if not @selectors().is_exact() { return true }
+  @is_sound()
+    and if before.subscribers.watches.get(id) is some(watch) {
+      is_served(id, watch, @subscribers.watches[id], notifications, @state(), @selectors())
+    }
 }
 
 // Whether replaying the log from the checkpoint gives exactly the current state.

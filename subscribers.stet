@@ -57,11 +57,9 @@ pub fn Subscribers.notify<Selector, Value, State, Input: Owned>(
 
   claim are_in_order(result) and are_for(result, old @watches)
   claim if can_trust_cache {
-    cache.is_sound(state)
-      and (every id, before in old @watches {
-        is_served(id, before, @watches[id], result, state, selectors)
-      })
-      and every notification in result { is_due(notification, old @watches, state, selectors) }
+    cache.is_sound(state) and every id, before in old @watches {
+      is_served(id, before, @watches[id], result, state, selectors)
+    }
   }
 
   var due = List<Notification<Selector, Value>>()
@@ -85,10 +83,6 @@ pub fn Subscribers.notify<Selector, Value, State, Input: Owned>(
     invariant every other in due { not _rest.has(other.subscription.id) }
     invariant every a in 0..due.size {
       every b in 0..a { due[a].subscription.id != due[b].subscription.id }
-    }
-
-    invariant if can_trust_cache {
-      every other in due { is_due(other, old @watches, state, selectors) }
     }
 
     invariant if can_trust_cache {
@@ -116,8 +110,8 @@ pub fn Subscribers.notify<Selector, Value, State, Input: Owned>(
   due
 }
 
-// If a subscriber's part differs from what it last heard, it's notified and has now heard the new
-// value. Otherwise it's left as it was.
+// If a subscriber's part differs from what it last heard, it's notified of just that change, and
+// has now heard the new value. Otherwise it isn't notified, and is left as it was.
 pub spec fn is_served<State, Selector: Owned + Copy, Value: Owned + Copy, Input>(
   id: Int,
   before: Watch<Selector, Value>,
@@ -127,24 +121,18 @@ pub spec fn is_served<State, Selector: Owned + Copy, Value: Owned + Copy, Input>
   selectors: Selectors<State, Selector, Value, Input>,
 ) -> Bool {
   value = selectors.fresh(state, before.selector)
-  if selectors.is_same(before.heard, value) { return identical(after, before) }
-  identical(after.selector, before.selector)
+  is_notified = any due in notifications { due.subscription.id == id }
+  if selectors.is_same(before.heard, value) { return not is_notified and identical(after, before) }
+  is_notified
+    and identical(after.selector, before.selector)
     and identical(after.heard, value)
-    and any notification in notifications { notification.subscription.id == id }
-}
-
-// A notification is for a current subscriber whose part differs, and says how.
-pub spec fn is_due<State, Selector: Owned + Copy, Value: Owned + Copy, Input>(
-  notification: Notification<Selector, Value>,
-  watches: Map<Int, Watch<Selector, Value>>,
-  state: State,
-  selectors: Selectors<State, Selector, Value, Input>,
-) -> Bool {
-  watches.get(notification.subscription.id) is some(watch)
-    and identical(notification.selector, watch.selector)
-    and identical(notification.previous, watch.heard)
-    and identical(notification.value, selectors.fresh(state, watch.selector))
-    and not selectors.is_same(notification.previous, notification.value)
+    and every due in notifications {
+      if due.subscription.id == id {
+        identical(due.selector, before.selector)
+          and identical(due.previous, before.heard)
+          and identical(due.value, value)
+      }
+    }
 }
 
 // Only current subscribers are notified.
