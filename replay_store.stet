@@ -87,8 +87,7 @@ pub fn Store.dispatch<State, Action, Selector, Value, Input, Effect: Owned>(
   claim identical(@log(), (old self).log() + [old action]) and @undone().size == 0
   claim identical(@checkpoint(), (old self).checkpoint())
   claim @history.step_starts() == (old @history).step_starts() + [not old @history.is_mid_step]
-  claim if (old self).replays(reduce) { @replays(reduce) }
-  claim if (old self).remembers(reduce) { @remembers(reduce) }
+  claim @still_replays(old self, reduce)
   claim every id: Int { @has_served(id, old self, result.notifications) }
 
   effects = @history.apply(action, reduce)
@@ -106,8 +105,7 @@ pub fn Store.dispatch_through<State, Action, Selector, Value, Input, Effect: Own
   middleware: fn(State, take Action) -> Action?,
   reduce: pure fn(take State, Action) -> Step<State, Effect> uses nothing,
 ) -> Outcome<Effect, Selector, Value>? {
-  claim if (old self).replays(reduce) { @replays(reduce) }
-  claim if (old self).remembers(reduce) { @remembers(reduce) }
+  claim @still_replays(old self, reduce)
   claim if result is none { identical(self, old self) }
   claim identical(@checkpoint(), (old self).checkpoint())
   claim if middleware((old self).state(), old action) is some(chosen) {
@@ -150,8 +148,7 @@ pub fn Store.dispatch_checked<State, Action, Selector, Value, Input, Effect: Own
   }
 
   claim identical(@checkpoint(), (old self).checkpoint())
-  claim if (old self).replays(reduce) { @replays(reduce) }
-  claim if (old self).remembers(reduce) { @remembers(reduce) }
+  claim @still_replays(old self, reduce)
   claim every id: Int { @has_served(id, old self, result.notifications) }
 
   effects = @history.apply_checked(action, is_same, reduce)
@@ -171,8 +168,7 @@ pub fn Store.dispatch_checked_through<State, Action, Selector, Value, Input, Eff
   is_same: pure fn(State, State) -> Bool uses nothing,
   reduce: pure fn(take State, Action) -> Step<State, Effect> uses nothing,
 ) -> Outcome<Effect, Selector, Value>? {
-  claim if (old self).replays(reduce) { @replays(reduce) }
-  claim if (old self).remembers(reduce) { @remembers(reduce) }
+  claim @still_replays(old self, reduce)
   claim if result is none { identical(self, old self) }
   claim identical(@checkpoint(), (old self).checkpoint())
   claim if middleware((old self).state(), old action) is some(chosen) {
@@ -358,8 +354,7 @@ pub fn Store.trim_log<State, Action, Selector, Value, Input, Effect: Owned>(
   claim identical(@undone(), (old self).undone()) and @redo_count() == (old self).redo_count()
   claim @history.step_starts() == (old @history).step_starts().last_items(keep)
   claim identical(@checkpoint(), replayed((old self).checkpoint(), removed, reduce))
-  claim if (old self).replays(reduce) { @replays(reduce) }
-  claim if (old self).remembers(reduce) { @remembers(reduce) }
+  claim @still_replays(old self, reduce)
 
   @history.trim(keep, reduce)
 }
@@ -390,8 +385,7 @@ pub fn Store.trim_steps<State, Action, Selector, Value, Input, Effect: Owned>(
     ),
   )
 
-  claim if (old self).replays(reduce) { @replays(reduce) }
-  claim if (old self).remembers(reduce) { @remembers(reduce) }
+  claim @still_replays(old self, reduce)
 
   @trim_log(@history.actions_in_newest_steps(keep), reduce)
 }
@@ -457,6 +451,18 @@ pub spec fn Store.remembers<State, Action, Selector, Value, Input, Effect: Owned
   reduce: pure fn(take State, Action) -> Step<State, Effect> uses nothing,
 ) -> Bool {
   @history.remembers(reduce)
+}
+
+// A call keeps each of those two true. Neither half follows from the other. The first asks less of
+// the store, so a caller who only needs the log to replay needn't know about the snapshots. The
+// second promises more, which undo needs since it starts from one.
+spec fn Store.still_replays<State, Action, Selector, Value, Input, Effect: Owned>(
+  self,
+  before: Store<State, Action, Selector, Value, Input>,
+  reduce: pure fn(take State, Action) -> Step<State, Effect> uses nothing,
+) -> Bool {
+  (if before.replays(reduce) { @replays(reduce) })
+    and if before.remembers(reduce) { @remembers(reduce) }
 }
 
 // The actions that could be redone, in the order that they were dispatched.
