@@ -118,7 +118,16 @@ pub fn History.undo<State, Action, Effect: Owned>(
   in_log = @starts_step[@trimmed..@end].find_last_where(starts => starts)
     else panic("a step that's counted is in the log")
   start = @trimmed + in_log
-  @state = @snapshots.rewind(@checkpoint, @actions[..start], @trimmed, @end - start, reduce)
+
+  // Snapshots that are closer together than this step's length would copy the state many times in
+  // undoing one long drag.
+  @state = @snapshots.rewind(
+    @checkpoint,
+    actions: @actions[..start],
+    checkpoint_at: @trimmed,
+    min_gap: @end - start,
+    reduce: reduce,
+  )
   @end = start
   @undo_count -= 1
   @redo_count += 1
@@ -132,10 +141,12 @@ pub fn History.redo<State, Action, Effect: Owned>(
 ) -> Bool {
   claim if (old self).remembers(reduce) { @remembers(reduce) }
 
-  if @end == @actions.size { return false }
+  if @redo_count == 0 { return false }
   @close_every_group()
-  var next = @end + 1
-  while next < @actions.size and not @starts_step[next] { next += 1 }
+
+  // The step is the first undone action, and those after it that don't start another.
+  var next = @end
+  while next < @actions.size and (next == @end or not @starts_step[next]) { next += 1 }
   proof replays_in_two_parts(@checkpoint, @actions[@trimmed..next], @end - @trimmed, reduce)
   @state = replay(@state, @actions[@end..next], reduce)
   @end = next
@@ -144,8 +155,8 @@ pub fn History.redo<State, Action, Effect: Owned>(
   true
 }
 
-// Moves the checkpoint forward until the log has at most `keep` actions.
-pub fn History.trim<State, Action, Effect: Owned>(
+// Shortens the log to its newest `keep` actions, wherever their steps begin.
+pub fn History.trim_log<State, Action, Effect: Owned>(
   edit self,
   keep: Size,
   reduce: pure fn(take State, Action) -> Step<State, Effect> uses nothing,
@@ -158,39 +169,62 @@ pub fn History.trim<State, Action, Effect: Owned>(
 
   first_kept = @end - keep
   if first_kept <= @trimmed { return }
-  proof prefixes_replay_in_two_parts(
-    @checkpoint,
-    @actions[@trimmed..],
-    first_kept - @trimmed,
-    reduce,
+  @move_checkpoint(first_kept, reduce)
+
+  // The actions that can be redone have to be shifted too, so they count towards a batch's size.
+  if @trimmed >= @actions.size - @trimmed { @compact() }
+}
+
+// Moves the checkpoint forward, to just before the action at `first_kept`. The steps and the
+// snapshots that it passes are lost, but the actions stay in the list.
+fn History.move_checkpoint<State, Action, Effect: Owned>(
+  edit self,
+  first_kept: Size,
+  reduce: pure fn(take State, Action) -> Step<State, Effect> uses nothing,
+) {
+  require @trimmed <= first_kept <= @end
+  claim if (old self).remembers(reduce) { @remembers(reduce) }
+  claim identical(
+    @timeline(reduce),
+    (old self).timeline(reduce).last_items(@undo_count + 1 + @redo_count),
   )
+
+  spec passed = first_kept - @trimmed
+  proof prefixes_replay_in_two_parts(@checkpoint, @actions[@trimmed..], passed, reduce)
   proof steps_in_two_parts(
     @checkpoint,
     @actions[@trimmed..],
     @starts_step[@trimmed..],
-    first_kept - @trimmed,
+    passed,
     reduce,
   )
+
   @checkpoint = replay(@checkpoint, @actions[@trimmed..first_kept], reduce)
-  for at in @trimmed..first_kept {
-    invariant @undo_count == @starts_step[at..@end].count(starts => starts)
-
-    if @starts_step[at] { @undo_count -= 1 }
-  }
-
-  @trimmed = first_kept
+  subtract_steps(edit @undo_count, @starts_step[@trimmed..first_kept])
   @snapshots.drop_through(first_kept)
+  @trimmed = first_kept
+}
 
-  // The actions that can be redone have to be shifted too, so they count towards a batch's size.
-  if first_kept >= @actions.size - first_kept {
-    @trimmed = 0
-    @end = keep
-    @actions.remove_range(0, first_kept)
-    @starts_step.remove_range(0, first_kept)
+// This counts down by ones, since a larger subtraction would have to be proved not to overflow, and
+// a library's guards can't rely on its types' claims.
+fn subtract_steps(edit count: Int, starts_step: [Bool]) {
+  claim count == old count - starts_step.count(starts => starts)
 
-    // Their positions have moved. Making them again replays no more actions than were just removed.
-    @snapshots = Snapshots.new()
+  for starts in starts_step {
+    if starts { count -= 1 }
   }
+}
+
+// Removes from both lists the actions that the checkpoint already includes.
+fn History.compact(edit self) {
+  removed = @trimmed
+  @trimmed = 0
+  @end -= removed
+  @actions.remove_range(0, removed)
+  @starts_step.remove_range(0, removed)
+
+  // Their positions have moved. Making them again replays no more actions than were just removed.
+  @snapshots = Snapshots.new()
 }
 
 // Returns how many actions there are in the newest `count` steps that can be undone, or in all of

@@ -6,7 +6,7 @@ test "a trimmed log holds fewer than twice the actions that it keeps" {
   var history = History<Int, Int>.new(0)
   for action in 0..1000 {
     _ = history.apply(action, count)
-    history.trim(10, count)
+    history.trim_log(10, count)
     expect history.actions.size < 20
   }
 
@@ -16,13 +16,13 @@ test "a trimmed log holds fewer than twice the actions that it keeps" {
 test "there's no snapshot until the first undo, and none that the checkpoint has reached" {
   var history = History<Int, Int>.new(0)
   for action in 0..1000 { _ = history.apply(action, count) }
-  history.trim(900, count)
+  history.trim_log(900, count)
   expect not history.redo(count) and history.snapshots.saved.is_empty()
 
   expect history.undo(count) and not history.snapshots.saved.is_empty()
-  history.trim(600, count)
+  history.trim_log(600, count)
   expect history.snapshots.saved.all(snapshot => snapshot.state > history.checkpoint)
-  history.trim(0, count)
+  history.trim_log(0, count)
   expect history.snapshots.saved.is_empty()
 }
 
@@ -37,7 +37,7 @@ test "there's at most one snapshot for each bit of the list's size" (seed: u64) 
     }
 
     for _ in 0..rng.below(50) { _ = history.redo(count) }
-    if rng.below(20) == 0 { history.trim(rng.below(2000), count) }
+    if rng.below(20) == 0 { history.trim_log(rng.below(2000), count) }
   }
 }
 

@@ -127,6 +127,18 @@ fn make_call(
   call: Call,
   reduce: pure fn(take Int, Int) -> Step<Int, Int> uses nothing,
 ) -> Outcome<Int, Int, Int>? {
+  spec before = (old store).timeline(reduce)
+
+  // A logged action replaces the end of the timeline, and any other call can only trim its start.
+  claim if (old store).remembers(reduce) {
+    if logged_by(call, (old store).state(), reduce) is not none {
+      store.timeline(reduce) == before.first_items(store.undo_count()) + [store.state()]
+    } else {
+      store.timeline(reduce) == before.last_items(store.undo_count() + 1 + store.redo_count())
+    }
+  }
+
+  proof if store.remembers(reduce) { store.is_on_its_timeline(reduce) }
   match call {
     :dispatch(action) => return store.dispatch(action, reduce)
     :dispatch_through(action, rewrites) => {

@@ -356,7 +356,7 @@ pub fn Store.trim_log<State, Action, Selector, Value, Input, Effect: Owned>(
   claim identical(@checkpoint(), replayed((old self).checkpoint(), removed, reduce))
   claim @still_replays(old self, reduce)
 
-  @history.trim(keep, reduce)
+  @history.trim_log(keep, reduce)
 }
 
 // Shortens the log to the newest `keep` steps that can be undone, each of them whole, or to all of

@@ -15,24 +15,23 @@ pub data Snapshot<State> { at: Size, state: State }
 
 pub fn Snapshots.new() -> Snapshots<State> { Snapshots {} }
 
-// Returns the state after `actions`, of which the checkpoint includes the first `trimmed`. It
-// starts from the latest snapshot that it can, and saves more on the way. Those are at least
-// `step_size` apart, since undoing a long drag would otherwise copy the state many times.
+// Returns the state after `actions`, of which the checkpoint includes the first `checkpoint_at`. It
+// starts from the latest snapshot that it can, and saves more on the way, at least `min_gap` apart.
 pub fn Snapshots.rewind<State, Action, Effect: Owned>(
   edit self,
   checkpoint: State,
   actions: [Action],
-  trimmed: Size,
-  step_size: Size,
+  checkpoint_at: Size,
+  min_gap: Size,
   reduce: pure fn(take State, Action) -> Step<State, Effect> uses nothing,
 ) -> State {
-  spec can_trust =
-    trimmed <= actions.size and (old self).are_true(checkpoint, actions, trimmed, reduce)
+  spec can_trust = checkpoint_at <= actions.size
+    and (old self).are_true(checkpoint, actions, checkpoint_at, reduce)
 
   claim every snapshot in @saved { snapshot.at <= actions.size }
   claim if can_trust {
-    identical(result, replayed(checkpoint, actions[trimmed..], reduce))
-      and @are_true(checkpoint, actions, trimmed, reduce)
+    identical(result, replayed(checkpoint, actions[checkpoint_at..], reduce))
+      and @are_true(checkpoint, actions, checkpoint_at, reduce)
   }
 
   target = actions.size
@@ -40,20 +39,20 @@ pub fn Snapshots.rewind<State, Action, Effect: Owned>(
   var (at, state) = if @saved.last() is some(latest) {
     (latest.at, latest.state)
   } else {
-    (trimmed, checkpoint)
+    (checkpoint_at, checkpoint)
   }
 
   while at < target {
     invariant every snapshot in @saved { snapshot.at <= target }
     invariant if can_trust {
-      trimmed <= at <= target
-        and identical(state, replayed(checkpoint, actions[trimmed..at], reduce))
-        and @are_true(checkpoint, actions, trimmed, reduce)
+      checkpoint_at <= at <= target
+        and identical(state, replayed(checkpoint, actions[checkpoint_at..at], reduce))
+        and @are_true(checkpoint, actions, checkpoint_at, reduce)
     }
 
     state = reduce(state, actions[at]).state
     at += 1
-    if is_worth_keeping(at, target) and lowest_bit(at) >= step_size {
+    if is_worth_keeping(at, target) and lowest_bit(at) >= min_gap {
       @saved.push(Snapshot { at, state })
     }
   }
@@ -69,13 +68,13 @@ pub spec fn Snapshots.are_true<State, Action, Effect: Owned>(
   self,
   checkpoint: State,
   actions: [Action],
-  trimmed: Int,
+  checkpoint_at: Int,
   reduce: pure fn(take State, Action) -> Step<State, Effect> uses nothing,
 ) -> Bool {
   every snapshot in @saved {
-    0 <= trimmed <= snapshot.at
+    0 <= checkpoint_at <= snapshot.at
       and if snapshot.at <= actions.size {
-        identical(snapshot.state, replayed(checkpoint, actions[trimmed..snapshot.at], reduce))
+        identical(snapshot.state, replayed(checkpoint, actions[checkpoint_at..snapshot.at], reduce))
       }
   }
 }
