@@ -1,11 +1,10 @@
 // The current state, the log of actions that reproduces it, and the steps that those make up.
 // They're kept in a module of their own so that nothing can change one without the others.
 
+import ./replay_lemmas { prefixes_replay_in_two_parts, replays_in_two_parts }
 import ./replay_store { Step, replay, replayed }
 import ./snapshots { Snapshots }
-import ./timeline {
-  prefixes_replay_in_two_parts, replays_in_two_parts, states_before_steps, steps_in_two_parts,
-}
+import ./timeline { states_before_steps, steps_in_two_parts }
 
 pub type History<State: Owned + Copy, Action: Owned> {
   pub readonly state: State,

@@ -1,210 +1,13 @@
-// This file is only here for its proofs, and the package's users can't import it.
-//
-// Generic code is proved only for the functions that something passes it. So the functions here
-// look their answers up in tables, and each law is proved for every table. A run calls a function
-// on finitely many arguments, so some table stands for any pure function that a user might write.
+// The laws about several calls. This file is only here for its proofs, and the package's users
+// can't import it. Its parts supply any pure function, any selectors and any series of calls.
+
+part proved_tables, proved_selectors, proved_calls
 
 import ./replay_store {
   Outcome, Selectors, Step, Store, Subscription, memoised, memoised_by, plain, replay, replayed,
   scope,
 }
-import ./timeline { replays_in_two_parts }
-
-pub type Table<Answer> { rows: List<((Int, Int), Answer)> }
-
-// Selectors are stored with tables, and a stored argument's == may hide any difference. This one
-// hides them all, so that no law can rest on it.
-Table<Answer> is Equal {
-  fn equals(self, _other: Self) -> Bool { true }
-}
-
-pub type AnyStore = Store<Int, Int, Int, Int, Int>
-pub type AnySelectors = Selectors<Int, Int, Int, Int>
-
-fn look_up<Answer: Owned + Copy>(from: Table<Answer>, a: Int, b: Int) -> Answer? {
-  (try from.rows.first_where(row => row.0 == (a, b))).1
-}
-
-fn reduce_by(steps: Table<Step<Int, Int>>, state: Int, action: Int) -> Step<Int, Int> {
-  look_up(steps, state, action) else Step { state }
-}
-
-fn int_by(rows: Table<Int>, a: Int, b: Int) -> Int { look_up(rows, a, b) else 0 }
-fn bool_by(rows: Table<Bool>, a: Int, b: Int) -> Bool { look_up(rows, a, b) else false }
-
-// These three make the selectors that the laws below are proved for. The laws speak of `fresh` and
-// `is_same`, so each claims that those are the user's own functions.
-pub fn any_plain(answers: Table<Int>, equality: Table<Bool>) -> AnySelectors {
-  claim result.is_exact()
-  claim every a: Int {
-    every b: Int {
-      result.fresh(a, b) == int_by(answers, a, b)
-        and result.is_same(a, b) == bool_by(equality, a, b)
-    }
-  }
-
-  plain(int_by(answers, _, _), bool_by(equality, _, _))
-}
-
-pub fn any_memoised(
-  inputs: Table<Int>,
-  answers: Table<Int>,
-  equality: Table<Bool>,
-) -> AnySelectors {
-  claim result.is_exact()
-  claim every a: Int {
-    every b: Int {
-      result.fresh(a, b) == int_by(answers, int_by(inputs, a, b), 0)
-        and result.is_same(a, b) == bool_by(equality, a, b)
-        and result.is_same_input(a, b) == (a == b)
-    }
-  }
-
-  memoised(int_by(inputs, _, _), int_by(answers, _, 0), bool_by(equality, _, _))
-}
-
-pub fn any_memoised_by(
-  inputs: Table<Int>,
-  input_test: Table<Bool>,
-  answers: Table<Int>,
-  equality: Table<Bool>,
-) -> AnySelectors {
-  claim if hides_no_change(input_test, answers) { result.is_exact() }
-  claim every a: Int {
-    every b: Int {
-      result.fresh(a, b) == int_by(answers, int_by(inputs, a, b), 0)
-        and result.is_same(a, b) == bool_by(equality, a, b)
-        and result.is_same_input(a, b) == bool_by(input_test, a, b)
-    }
-  }
-
-  memoised_by(
-    int_by(inputs, _, _),
-    bool_by(input_test, _, _),
-    int_by(answers, _, 0),
-    bool_by(equality, _, _),
-  )
-}
-
-spec fn hides_no_change(input_test: Table<Bool>, answers: Table<Int>) -> Bool {
-  every a: Int {
-    every b: Int {
-      if bool_by(input_test, a, b) { int_by(answers, a, 0) == int_by(answers, b, 0) }
-    }
-  }
-}
-
-pub type Call =
-  | dispatch(Int)
-  | dispatch_through(Int, Table<Int>)
-  | dispatch_checked(Int, Table<Bool>)
-  | dispatch_checked_through(Int, Table<Int>, Table<Bool>)
-  | select(Int)
-  | replace_selectors(AnySelectors)
-  | subscribe(Int)
-  | unsubscribe(Subscription)
-  | trim_log(Size)
-  | trim_steps(Size)
-  | trim_cache
-  | open_group
-  | close_group
-  | undo
-  | redo
-
-// The selectors that a store was made with, or else those of the last replacement.
-fn last_given(first: AnySelectors, calls: [Call]) -> AnySelectors {
-  if calls.last_where(call => call is :replace_selectors(_)) is some(:replace_selectors(latest)) {
-    return latest
-  }
-
-  first
-}
-
-// Makes one call, and returns its outcome if it dispatched an action, replaced the selectors, or
-// undid or redid a step.
-fn make_call(
-  edit store: AnyStore,
-  call: Call,
-  reduce: pure fn(take Int, Int) -> Step<Int, Int> uses nothing,
-) -> Outcome<Int, Int, Int>? {
-  spec before = (old store).timeline(reduce)
-
-  // A logged action replaces the end of the timeline, and any other call can only trim its start.
-  claim if (old store).remembers(reduce) {
-    if logged_by(call, (old store).state(), reduce) is not none {
-      store.timeline(reduce) == before.first_items(store.undo_count()) + [store.state()]
-    } else {
-      store.timeline(reduce) == before.last_items(store.undo_count() + 1 + store.redo_count())
-    }
-  }
-
-  proof if store.remembers(reduce) { store.is_on_its_timeline(reduce) }
-  match call {
-    :dispatch(action) => return store.dispatch(action, reduce)
-    :dispatch_through(action, rewrites) => {
-      return store.dispatch_through(
-        action,
-        (state, take seen) => look_up(rewrites, state, seen),
-        reduce,
-      )
-    }
-    :dispatch_checked(action, equality) => {
-      return store.dispatch_checked(action, (a, b) => bool_by(equality, a, b), reduce)
-    }
-    :dispatch_checked_through(action, rewrites, equality) => {
-      return store.dispatch_checked_through(
-        action,
-        (state, take seen) => look_up(rewrites, state, seen),
-        (a, b) => bool_by(equality, a, b),
-        reduce,
-      )
-    }
-    :select(selector) => _ = store.select(selector)
-    :replace_selectors(selectors) => {
-      return Outcome { effects: [], notifications: store.replace_selectors(selectors) }
-    }
-    :subscribe(selector) => _ = store.subscribe(selector)
-    :unsubscribe(subscription) => _ = store.unsubscribe(subscription)
-    :trim_log(keep) => store.trim_log(keep, reduce)
-    :trim_steps(keep) => store.trim_steps(keep, reduce)
-    :trim_cache => store.trim_cache()
-    :open_group => store.open_group()
-    :close_group => store.close_group()
-    :undo => return Outcome { effects: [], notifications: try store.undo(reduce) }
-    :redo => return Outcome { effects: [], notifications: try store.redo(reduce) }
-  }
-
-  none
-}
-
-// Makes any series of calls on a new store. They share a reducer, but each may be passed different
-// middleware and a different equality for states.
-fn after_calls(
-  start: Int,
-  first: AnySelectors,
-  calls: [Call],
-  reduce: pure fn(take Int, Int) -> Step<Int, Int> uses nothing,
-) -> AnyStore {
-  claim result.replays(reduce)
-  claim identical(result.selectors(), last_given(first, calls))
-  claim if result.selectors().is_exact() { result.is_sound() }
-
-  var store = AnyStore.new(start, first)
-  for at, call in calls {
-    // Every kind of call keeps a log that replays.
-    invariant store.remembers(reduce)
-
-    // Only a replacement changes the selectors.
-    invariant identical(store.selectors(), last_given(first, calls[..at]))
-
-    // And no call leaves a stale answer in the cache, unless the latest selectors hide a change.
-    invariant if store.selectors().is_exact() { store.is_sound() }
-
-    _ = make_call(edit store, call, reduce)
-  }
-
-  store
-}
+import ./replay_lemmas { replays_in_two_parts }
 
 fn replay_matches(
   start: Int,
@@ -228,32 +31,6 @@ pub fn the_log_always_replays(
   claim result
 
   replay_matches(start, first, calls, (take state, action) => reduce_by(steps, state, action))
-}
-
-// The action that a call should give the reducer, if any.
-fn action_of(call: Call, state: Int) -> Int? {
-  match call {
-    :dispatch(action) | :dispatch_checked(action, _) => action
-    :dispatch_through(action, rewrites) | :dispatch_checked_through(action, rewrites, _) => {
-      look_up(rewrites, state, action)
-    }
-    else => none
-  }
-}
-
-// The action that a call should log, if any.
-fn logged_by(
-  call: Call,
-  state: Int,
-  reduce: pure fn(take Int, Int) -> Step<Int, Int> uses nothing,
-) -> Int? {
-  action = try action_of(call, state)
-  if call is :dispatch_checked(_, equality) | :dispatch_checked_through(_, _, equality)
-      and bool_by(equality, state, reduce(state, action).state) {
-    return none
-  }
-
-  action
 }
 
 fn follows_its_actions(

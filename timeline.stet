@@ -1,5 +1,6 @@
 // What claims mean by the states that undo and redo move between. None of this is built.
 
+import ./replay_lemmas { replays_in_two_parts }
 import ./replay_store { Step, replayed }
 
 // The state before each step that starts among these actions, oldest first.
@@ -17,6 +18,7 @@ pub spec fn states_before_steps<State: Owned + Copy, Action, Effect: Owned>(
   if starts_step[last] { earlier + [replayed(start, actions[..last], reduce)] } else { earlier }
 }
 
+// The actions can be split anywhere, and each step still starts from the same state.
 pub proof fn steps_in_two_parts<State: Owned + Copy, Action, Effect: Owned>(
   start: State,
   actions: [Action],
@@ -40,41 +42,5 @@ pub proof fn steps_in_two_parts<State: Owned + Copy, Action, Effect: Owned>(
     last = actions.size - 1
     steps_in_two_parts(start, actions[..last], starts_step[..last], at, reduce)
     replays_in_two_parts(start, actions[..last], at, reduce)
-  }
-}
-
-pub proof fn replays_in_two_parts<State: Owned + Copy, Action, Effect: Owned>(
-  start: State,
-  actions: [Action],
-  at: Int,
-  reduce: pure fn(take State, Action) -> Step<State, Effect> uses nothing,
-) {
-  require 0 <= at <= actions.size
-  claim identical(
-    replayed(start, actions, reduce),
-    replayed(replayed(start, actions[..at], reduce), actions[at..], reduce),
-  )
-
-  if at < actions.size {
-    replays_in_two_parts(start, actions[..actions.size - 1], at, reduce)
-  }
-}
-
-// So the checkpoint can move to `at`, and each later state, such as a snapshot, still follows.
-pub proof fn prefixes_replay_in_two_parts<State: Owned + Copy, Action, Effect: Owned>(
-  start: State,
-  actions: [Action],
-  at: Int,
-  reduce: pure fn(take State, Action) -> Step<State, Effect> uses nothing,
-) {
-  require 0 <= at <= actions.size
-  claim every end in at..=actions.size {
-    identical(
-      replayed(start, actions[..end], reduce),
-      replayed(replayed(start, actions[..at], reduce), actions[at..end], reduce),
-    )
-  } by {
-    // Each prefix is a list of actions in its own right.
-    replays_in_two_parts(start, actions[..end], at, reduce)
   }
 }
