@@ -1,24 +1,16 @@
 // The laws about several calls. This file is only here for its proofs, and the package's users
 // can't import it. Its parts supply any pure function, any selectors and any series of calls.
+//
+// A law makes its reducer from a table, as a closure. A closure can't be given a name, which a
+// proof needs in order to speak of one reducer in several places. So such a law passes it to a
+// function just below, whose name ends in `_proof`, and there it's the parameter `reduce`.
 
 part proved_tables, proved_selectors, proved_calls
 
+import ./replay_lemmas { replays_in_two_parts }
 import ./replay_store {
   Outcome, Selectors, Step, Store, Subscription, memoised, memoised_by, plain, replay, replayed,
   scope,
-}
-import ./replay_lemmas { replays_in_two_parts }
-
-fn replay_matches(
-  start: Int,
-  first: AnySelectors,
-  calls: [Call],
-  reduce: pure fn(take Int, Int) -> Step<Int, Int> uses nothing,
-) -> Bool {
-  claim result
-
-  store = after_calls(start, first, calls, reduce)
-  replay(store.checkpoint(), store.log(), reduce) == store.state()
 }
 
 // Whatever calls have been made, replaying the log gives the current state.
@@ -30,10 +22,46 @@ pub fn the_log_always_replays(
 ) -> Bool {
   claim result
 
-  replay_matches(start, first, calls, (take state, action) => reduce_by(steps, state, action))
+  the_log_always_replays_proof(
+    start,
+    first,
+    calls,
+    (take state, action) => reduce_by(steps, state, action),
+  )
 }
 
-fn follows_its_actions(
+fn the_log_always_replays_proof(
+  start: Int,
+  first: AnySelectors,
+  calls: [Call],
+  reduce: pure fn(take Int, Int) -> Step<Int, Int> uses nothing,
+) -> Bool {
+  claim result
+
+  store = after_calls(start, first, calls, reduce)
+  replay(store.checkpoint(), store.log(), reduce) == store.state()
+}
+
+// Whatever calls have been made, the state is what all the actions that were logged and aren't
+// undone lead to from the starting state, even those that have been trimmed. Each call returns the
+// effects of its own action, logged or not, and no others.
+pub fn only_actions_change_the_state(
+  start: Int,
+  first: AnySelectors,
+  calls: [Call],
+  steps: Table<Step<Int, Int>>,
+) -> Bool {
+  claim result
+
+  only_actions_change_the_state_proof(
+    start,
+    first,
+    calls,
+    (take state, action) => reduce_by(steps, state, action),
+  )
+}
+
+fn only_actions_change_the_state_proof(
   start: Int,
   first: AnySelectors,
   calls: [Call],
@@ -75,10 +103,10 @@ fn follows_its_actions(
   store.state() == replay(start, actions[..done], reduce)
 }
 
-// Whatever calls have been made, the state is what all the actions that were logged and aren't
-// undone lead to from the starting state, even those that have been trimmed. Each call returns the
-// effects of its own action, logged or not, and no others.
-pub fn only_actions_change_the_state(
+// Whatever calls have been made, undo gives the state that there was before its step, and redo the
+// state after it, so neither stops in the middle of one. Every step that's been undone since the
+// last logged action can be redone.
+pub fn undo_and_redo_give_the_states_that_were(
   start: Int,
   first: AnySelectors,
   calls: [Call],
@@ -86,11 +114,16 @@ pub fn only_actions_change_the_state(
 ) -> Bool {
   claim result
 
-  follows_its_actions(start, first, calls, (take state, action) => reduce_by(steps, state, action))
+  undo_and_redo_give_the_states_that_were_proof(
+    start,
+    first,
+    calls,
+    (take state, action) => reduce_by(steps, state, action),
+  )
 }
 
 // Makes the calls beside a plain editor, which saves the state after each step and never replays.
-fn matches_saved_states(
+fn undo_and_redo_give_the_states_that_were_proof(
   start: Int,
   first: AnySelectors,
   calls: [Call],
@@ -135,21 +168,27 @@ fn matches_saved_states(
   true
 }
 
-// Whatever calls have been made, undo gives the state that there was before its step, and redo the
-// state after it, so neither stops in the middle of one. Every step that's been undone since the
-// last logged action can be redone.
-pub fn undo_and_redo_give_the_states_that_were(
-  start: Int,
-  first: AnySelectors,
-  calls: [Call],
+// Someone makes a drag of any length in any store that has no group open, and trims by steps after
+// each move. If they keep even one step, undo takes back the whole drag.
+pub fn no_drag_is_too_long_to_undo(
+  edit store: AnyStore,
+  moves: [Int],
+  keep: Size,
   steps: Table<Step<Int, Int>>,
 ) -> Bool {
-  claim result
+  proved require store.remembers((state, action) => reduce_by(steps, state, action))
+  proved require store.groups() == (0, false)
+  claim if keep > 0 and moves.size > 0 { result }
 
-  matches_saved_states(start, first, calls, (take state, action) => reduce_by(steps, state, action))
+  no_drag_is_too_long_to_undo_proof(
+    edit store,
+    moves,
+    keep,
+    (take state, action) => reduce_by(steps, state, action),
+  )
 }
 
-fn undoes_a_drag(
+fn no_drag_is_too_long_to_undo_proof(
   edit store: AnyStore,
   moves: [Int],
   keep: Size,
@@ -175,21 +214,6 @@ fn undoes_a_drag(
   has_undone = store.undo(reduce) is not none
   proof store.is_on_its_timeline(reduce)
   has_undone and store.state() == before
-}
-
-// Someone makes a drag of any length in any store that has no group open, and trims by steps after
-// each move. If they keep even one step, undo takes back the whole drag.
-pub fn no_drag_is_too_long_to_undo(
-  edit store: AnyStore,
-  moves: [Int],
-  keep: Size,
-  steps: Table<Step<Int, Int>>,
-) -> Bool {
-  proved require store.remembers((state, action) => reduce_by(steps, state, action))
-  proved require store.groups() == (0, false)
-  claim if keep > 0 and moves.size > 0 { result }
-
-  undoes_a_drag(edit store, moves, keep, (take state, action) => reduce_by(steps, state, action))
 }
 
 // Someone saves any number of times in any store, by actions that leave its state alone. Their
