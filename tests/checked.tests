@@ -1,5 +1,6 @@
 import replay_store { Step, Store, are_equal, plain, replay, scope }
 import ./counter { Counter, add, change, counts, part_of, parts, send }
+import ./gauge { Gauge, whole }
 
 // Makes a checked dispatch of each action, and expects its own effect and no other.
 fn check(edit store: Counter, actions: [Int]) {
@@ -120,10 +121,9 @@ test "the equality is given the state before, and then the state after" {
 }
 
 fn scale(take number: F64, factor: F64) -> Step<F64, ()> { Step { state: number * factor } }
-fn whole(number: F64, _selector: ()) -> F64 { number }
 
 test "even == can overlook a change, such as the sign of a zero" {
-  var store = Store<F64, F64, (), F64, F64>.new(0.0, plain(whole, are_equal))
+  var store = Gauge.new(0.0, plain(whole, are_equal))
   _ = store.dispatch_checked(-1.0, are_equal, scale)
   expect store.log() == [] and store.state().bits() == 0
 }

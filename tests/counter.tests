@@ -1,4 +1,5 @@
-// A number that actions add to, for the tests of undo. Each action issues itself as an effect.
+// A store of one number, which each action adds to. An action issues itself as an effect. The tests
+// of undo, groups, trims and checked dispatch share it.
 
 import replay_store { Notification, Selectors, Step, Store, Subscription, are_equal, plain }
 

@@ -1,12 +1,9 @@
-import replay_store { Notification, Step, Store, are_equal, memoised, memoised_by, plain }
+import replay_store { Notification, Store, are_equal, memoised, memoised_by, plain }
+import ./gauge { Gauge, as_is, is_within, set, whole }
 import ./till { Till, TillStore, reduce, selectors }
 
-fn set(take _degrees: F64, degrees: F64) -> Step<F64, ()> { Step { state: degrees } }
-fn whole(degrees: F64, _selector: ()) -> F64 { degrees }
-fn is_within(a: F64, b: F64, tolerance: F64) -> Bool { (a - b).abs() < tolerance }
-
 test "a stricter equality reports a change that the old one let by, once" {
-  var store = Store<F64, F64, (), F64, F64>.new(19.25, plain(whole, is_within(_, _, 0.5)))
+  var store = Gauge.new(19.25, plain(whole, is_within(_, _, 0.5)))
   subscription = store.subscribe(())
   expect store.dispatch(19.0, set).notifications == []
 
@@ -48,11 +45,9 @@ test "a replacement forgets every answer even if it's the same functions, and th
   expect store.computations() == 2
 }
 
-fn as_is(degrees: F64) -> F64 { degrees }
-
 test "a replacement clears an answer that the input test had left stale" {
   rough = memoised_by(whole, is_within(_, _, 5.0), as_is, are_equal)
-  var store = Store<F64, F64, (), F64, F64>.new(20.0, rough)
+  var store = Gauge.new(20.0, rough)
   subscription = store.subscribe(())
   expect store.dispatch(21.0, set).notifications == [] and store.select(()) == 20.0
 

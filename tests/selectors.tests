@@ -1,4 +1,5 @@
-import replay_store { Step, Store, memoised_by, plain }
+import replay_store { memoised_by, plain }
+import ./gauge { Gauge, as_is, has_not_risen, is_close, same_bits, set, whole }
 import ./till { Till, TillStore, reduce, selectors }
 
 test "a selector computes again only when its input has changed" {
@@ -41,13 +42,10 @@ test "trimming the cache forgets only the answers that nobody is subscribed to" 
   expect store.select(:price(0)) == :cents(1) and store.computations() == 3
 }
 
-fn set(take _reading: F64, reading: F64) -> Step<F64, ()> { Step { state: reading } }
-fn whole(reading: F64, _selector: ()) -> F64 { reading }
 fn inverse(reading: F64) -> F64 { 1.0 / reading }
-fn same_bits(a: F64, b: F64) -> Bool { a.bits() == b.bits() }
 
 test "a plain selector sees a change that == would hide" {
-  var store = Store<F64, F64, (), F64, F64>.new(0.0, plain(whole, same_bits))
+  var store = Gauge.new(0.0, plain(whole, same_bits))
   expect same_bits(store.select(()), 0.0)
   _ = store.dispatch(-0.0, set)
   expect same_bits(store.select(()), -0.0)
@@ -55,7 +53,7 @@ test "a plain selector sees a change that == would hide" {
 
 test "a float can be an input, given a test for when two are the same" {
   inverses = memoised_by(whole, same_bits, inverse, same_bits)
-  var store = Store<F64, F64, (), F64, F64>.new(0.0, inverses)
+  var store = Gauge.new(0.0, inverses)
   expect store.select(()) == F64.infinity()
   _ = store.dispatch(0.0, set)
   expect store.select(()) == F64.infinity() and store.computations() == 1
@@ -67,17 +65,13 @@ test "a float can be an input, given a test for when two are the same" {
 // from.
 fn answers(readings: [F64], take is_same_input: fn(F64, F64) -> Bool) -> List<F64> {
   latest = memoised_by(whole, is_same_input, as_is, same_bits)
-  var store = Store<F64, F64, (), F64, F64>.new(20.0, latest)
+  var store = Gauge.new(20.0, latest)
   _ = store.select(())
   readings.map(reading => {
     _ = store.dispatch(reading, set)
     store.select(())
   })
 }
-
-fn as_is(reading: F64) -> F64 { reading }
-fn has_not_risen(cached: F64, current: F64) -> Bool { current <= cached }
-fn is_close(cached: F64, current: F64) -> Bool { (cached - current).abs() < 0.5 }
 
 test "the input test is given the cached input, and then the current one" {
   expect answers([19.0, 22.0, 21.0, 23.0], has_not_risen) == [20.0, 22.0, 22.0, 23.0]

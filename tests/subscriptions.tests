@@ -1,4 +1,5 @@
-import replay_store { Notification, Step, Store, Subscription, are_equal, memoised_by, plain }
+import replay_store { Notification, Subscription, are_equal, memoised_by, plain }
+import ./gauge { Gauge, as_is, has_not_risen, is_close, same_bits, set, whole }
 import ./till { Action, Till, TillStore, reduce, selectors }
 
 fn notified(edit store: TillStore, take action: Action) -> List<Subscription> {
@@ -38,17 +39,10 @@ test "unsubscribing silences one subscriber, and leaves the rest in order" {
   expect notified(edit store, :ring_up(1)) == copy subscriptions[1..] + [newest]
 }
 
-fn set(take _degrees: F64, degrees: F64) -> Step<F64, ()> { Step { state: degrees } }
-fn whole(degrees: F64, _selector: ()) -> F64 { degrees }
-fn is_close(a: F64, b: F64) -> Bool { (a - b).abs() < 0.5 }
-fn has_not_risen(heard: F64, current: F64) -> Bool { current <= heard }
-fn same_bits(a: F64, b: F64) -> Bool { a.bits() == b.bits() }
-fn as_is(degrees: F64) -> F64 { degrees }
-
 // The test that calls this runs once for each way of making selectors that can read a float.
 fn heard(readings: [F64], take is_same: fn(F64, F64) -> Bool) -> List<(F64, F64)> {
   degrees = each(plain(whole, is_same), memoised_by(whole, same_bits, as_is, is_same))
-  var store = Store<F64, F64, (), F64, F64>.new(20.0, degrees)
+  var store = Gauge.new(20.0, degrees)
   _ = store.subscribe(())
   readings.flat_map(reading => {
     store.dispatch(reading, set).notifications.map(due => (due.previous, due.value))
