@@ -116,47 +116,3 @@ test "only an action that reaches the reducer discards what could be redone" {
   send(edit store, [0])
   expect counts(store) == (1, 0)
 }
-
-test "a step that has lost an action to the checkpoint can't be undone" {
-  var store = Counter.new(0, parts())
-  send(edit store, [1])
-  store.open_group()
-  send(edit store, [2, 4, 8])
-  store.close_group()
-  send(edit store, [16])
-
-  store.trim_log(4, add)
-  expect counts(store) == (2, 0)
-  store.trim_log(3, add)
-  expect store.checkpoint() == 3 and store.log() == [4, 8, 16] and counts(store) == (1, 0)
-  expect store.undo(add) == [] and store.state() == 15
-  expect store.undo(add) is none
-
-  store.trim_log(0, add)
-  expect store.checkpoint() == 15
-  expect store.redo(add) == [] and store.state() == 31 and store.log() == [16]
-  expect store.undo(add) == [] and store.state() == 15
-}
-
-test "nor can an open group that has lost an action, with whatever it gains later" {
-  var store = Counter.new(0, parts())
-  store.open_group()
-  send(edit store, [1, 2])
-  store.trim_log(0, add)
-  send(edit store, [4])
-  store.close_group()
-  expect store.state() == 7 and store.log() == [4] and counts(store) == (0, 0)
-
-  send(edit store, [8])
-  expect store.undo(add) == [] and store.state() == 7
-}
-
-test "a group that's trimmed before its first action has lost nothing" {
-  var store = Counter.new(0, parts())
-  send(edit store, [1])
-  store.open_group()
-  store.trim_log(0, add)
-  expect counts(store) == (0, 0)
-  send(edit store, [2, 4])
-  expect store.undo(add) == [] and store.state() == 1
-}

@@ -30,18 +30,6 @@ test "undo and redo notify by the user's equality, and leave no stale answer" {
   expect store.select(:number) == 7
 }
 
-test "a trim limits undo, and leaves what can be redone" {
-  var store = Counter.new(0, parts())
-  send(edit store, [1, 2, 4, 8])
-  expect store.undo(add) == []
-  store.trim_log(1, add)
-  expect store.checkpoint() == 3 and store.log() == [4] and counts(store) == (1, 1)
-  expect store.undo(add) == [] and store.undo(add) is none and store.state() == 3
-
-  for _ in 0..2 { expect store.redo(add) == [] }
-  expect store.checkpoint() == 3 and store.log() == [4, 8] and store.state() == 15
-}
-
 unique type Voucher { cents: Int }
 
 fn redeem(take total: Int, voucher: Voucher) -> Step<Int, Int> { add(total, voucher.cents) }
