@@ -2,6 +2,7 @@
 // it natively and with --js, since a Frozen's costs differ.
 
 import replay_store { Step, Store, are_equal, plain }
+import ./timing { time }
 
 type Layout = unfrozen | frozen | frozen_in_pieces | frozen_and_left_alone
 type Cells = List<Int>
@@ -34,22 +35,14 @@ fn move_to(take sheet: Sheet, cursor: Int) -> Step<Sheet, ()> {
 fn zeros(count: Size) -> Cells { List.filled(count, 0) }
 fn unread<State>(_state: State, _selector: ()) -> () {}
 
-fn time(name: Str, count: Int, run: fn(Int)) {
-  started = Clock.monotonic()
-  for at in 0..count { run(at) }
-  Console.print(
-    "  {name}: {((Clock.monotonic() - started).micros() * 1000 / count).with_commas()} ns each"
-  )
-}
-
 fn time_calls<State: Owned + Copy>(
   take state: State,
   reduce: pure fn(take State, Int) -> Step<State, ()> uses nothing,
 ) {
   var store = Store<State, Int, (), (), ()>.new(state, plain(unread, are_equal))
-  time("dispatch", 1000, at => _ = store.dispatch(at, reduce))
-  time("the first undo of 1,000", 1, _ => _ = store.undo(reduce))
-  time("undo", 32, _ => _ = store.undo(reduce))
+  time("  dispatch", 1000, at => _ = store.dispatch(at, reduce))
+  time("  the first undo of 1,000", 1, _ => _ = store.undo(reduce))
+  time("  undo", 32, _ => _ = store.undo(reduce))
 }
 
 fn main() {

@@ -1,6 +1,7 @@
 // Times each call on a large store. Build it first, since a run without that isn't optimized.
 
 import replay_store { Selectors, Step, Store, are_equal, memoised, plain, replay, scope }
+import ./timing { time }
 
 const cell_count = 1_000_000
 const subscriber_count = 100_000
@@ -37,14 +38,6 @@ fn compute(input: Input) -> Int {
     :cell(value) => value
     :total(cells) => cells.sum()
   }
-}
-
-fn time(name: Str, count: Int, run: fn(Int)) {
-  started = Clock.monotonic()
-  for at in 0..count { run(at) }
-  Console.print(
-    "{name}: {((Clock.monotonic() - started).micros() * 1000 / count).with_commas()} ns each"
-  )
 }
 
 fn price(_sheet: Sheet, item: Int, prices: Map<Int, F64>) -> F64 { prices[item] }

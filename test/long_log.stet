@@ -2,6 +2,7 @@
 // would take many seconds if every call replayed, searched or shifted the whole log.
 
 import replay_store { Step, Store, are_equal, plain, replay }
+import ./deadlines { repeat }
 
 type Mixer = Store<Int, Int, (), Int, Int>
 
@@ -36,21 +37,13 @@ fn check_replay(store: Mixer) {
   check_state(store, replay(store.checkpoint(), store.log(), mix))
 }
 
-// Makes a call many times, and gives up at the deadline.
-fn repeat(what: Str, count: Int, deadline: MonotonicTime, call: fn()) {
-  for done in 0..count {
-    call()
-    if Clock.monotonic() >= deadline { panic("{what} is too slow: {done} calls so far") }
-  }
-}
-
 fn hold_the_keys_down() {
   var store = mixer(1_000_000)
   check_state(store, 256_782)
   deadline = Clock.monotonic() + 1s
-  repeat("undo", 10_000, deadline, () => undo(edit store))
+  repeat("undo", 10_000, deadline, _ => undo(edit store))
   check_state(store, 837_381)
-  repeat("redo", 10_000, deadline, () => redo(edit store))
+  repeat("redo", 10_000, deadline, _ => redo(edit store))
   check_state(store, 256_782)
 }
 
@@ -58,13 +51,13 @@ fn undo_everything(step_size: Int) {
   var store = mixer(1_000_000, step_size)
   steps = 1_000_000 / step_size
   deadline = Clock.monotonic() + 10s
-  repeat("counting", 1_000_000, deadline, () => {
+  repeat("counting", 1_000_000, deadline, _ => {
     if store.undo_count() != steps or store.redo_count() != 0 { panic("the counts are wrong") }
   })
 
-  repeat("undoing everything", steps, deadline, () => undo(edit store))
+  repeat("undoing everything", steps, deadline, _ => undo(edit store))
   check_state(store, 0)
-  repeat("redoing and trimming", steps, deadline, () => {
+  repeat("redoing and trimming", steps, deadline, _ => {
     redo(edit store)
     store.trim_log(0, mix)
   })
@@ -75,7 +68,7 @@ fn undo_everything(step_size: Int) {
 // A power of two is where the snapshots are furthest apart.
 fn go_back_and_forth(distance: Int) {
   var store = mixer((1 << 20) + distance / 2)
-  repeat("going back and forth", 5000, Clock.monotonic() + 5s, () => {
+  repeat("going back and forth", 5000, Clock.monotonic() + 5s, _ => {
     for _ in 0..distance { undo(edit store) }
     for _ in 0..distance { redo(edit store) }
   })
@@ -85,7 +78,7 @@ fn go_back_and_forth(distance: Int) {
 
 fn edit_with_a_full_log() {
   var store = mixer(1_000_000)
-  repeat("undoing between dispatches and trims", 100_000, Clock.monotonic() + 5s, () => {
+  repeat("undoing between dispatches and trims", 100_000, Clock.monotonic() + 5s, _ => {
     for action in 0..15 {
       _ = store.dispatch(action, mix)
       store.trim_log(1_000_000, mix)
@@ -105,7 +98,7 @@ fn trim_by_steps_after_every_dispatch() {
   deadline = Clock.monotonic() + 1s
   store.open_group()
   for _ in 0..2 {
-    repeat("trimming by steps", 1000, deadline, () => {
+    repeat("trimming by steps", 1000, deadline, _ => {
       for _ in 0..1000 {
         _ = store.dispatch(1, add)
         store.trim_steps(1000, add)
