@@ -20,6 +20,8 @@ fn price(count: Int, selector: Int, prices: Prices) -> F64 {
 
 fn is_same<T: Equal>(a: T, b: T, _prices: Prices) -> Bool { a == b }
 
+// Makes every call that changes a store, except `replace_selectors`, which is given a new copy of
+// the argument.
 fn make_every_call<Input: Owned>(selectors: Selectors<Int, Int, F64, Input>) {
   var store = Store<Int, Int, Int, F64, Input>.new(0, selectors)
   var deadline = Clock.monotonic() + 1s
@@ -51,6 +53,15 @@ fn make_every_call<Input: Owned>(selectors: Selectors<Int, Int, F64, Input>) {
   repeat("redo", size, deadline, _ => _ = store.redo(add))
   repeat("trim_log", size, deadline, at => store.trim_log(size - at, add))
   repeat("trim_cache", size, deadline, _ => store.trim_cache())
+
+  deadline = Clock.monotonic() + 1s
+  repeat("dispatch_checked_through, in a group", size, deadline, at => {
+    store.open_group()
+    _ = store.dispatch_checked_through(at, (_, take action) => action + 1, are_equal, add)
+    store.close_group()
+  })
+
+  repeat("trim_steps", size, deadline, at => store.trim_steps(size - at, add))
 }
 
 fn main() {

@@ -4,16 +4,17 @@
 import replay_store { Step, Store, are_equal, plain, replay }
 import ./deadlines { repeat }
 
-type Mixer = Store<Int, Int, (), Int, Int>
+type NumberStore = Store<Int, Int, (), Int, Int>
 
+// The order of the actions matters, so a log that loses or repeats one gives another state.
 fn mix(take state: Int, action: Int) -> Step<Int, Int> {
   Step { state: (state * 31 + action) % 1_000_003, effects: [action] }
 }
 
 fn whole(state: Int, _selector: ()) -> Int { state }
 
-fn mixer(actions: Int, step_size: Int = 1) -> Mixer {
-  var store = Mixer.new(0, plain(whole, are_equal))
+fn after_mixing(actions: Int, step_size: Int = 1) -> NumberStore {
+  var store = NumberStore.new(0, plain(whole, are_equal))
   for action in 0..actions {
     if step_size > 1 and action % step_size == 0 {
       store.close_group()
@@ -26,19 +27,19 @@ fn mixer(actions: Int, step_size: Int = 1) -> Mixer {
   store
 }
 
-fn undo(edit store: Mixer) { _ = store.undo(mix) else panic("there's no step to undo") }
-fn redo(edit store: Mixer) { _ = store.redo(mix) else panic("there's no step to redo") }
+fn undo(edit store: NumberStore) { _ = store.undo(mix) else panic("there's no step to undo") }
+fn redo(edit store: NumberStore) { _ = store.redo(mix) else panic("there's no step to redo") }
 
-fn check_state(store: Mixer, expected: Int) {
+fn check_state(store: NumberStore, expected: Int) {
   if store.state() != expected { panic("the state is {store.state()}, and not {expected}") }
 }
 
-fn check_replay(store: Mixer) {
+fn check_replay(store: NumberStore) {
   check_state(store, replay(store.checkpoint(), store.log(), mix))
 }
 
 fn hold_the_keys_down() {
-  var store = mixer(1_000_000)
+  var store = after_mixing(1_000_000)
   check_state(store, 256_782)
   deadline = Clock.monotonic() + 1s
   repeat("undo", 10_000, deadline, _ => undo(edit store))
@@ -48,7 +49,7 @@ fn hold_the_keys_down() {
 }
 
 fn undo_everything(step_size: Int) {
-  var store = mixer(1_000_000, step_size)
+  var store = after_mixing(1_000_000, step_size)
   steps = 1_000_000 / step_size
   deadline = Clock.monotonic() + 10s
   repeat("counting", 1_000_000, deadline, _ => {
@@ -67,7 +68,7 @@ fn undo_everything(step_size: Int) {
 
 // A power of two is where the snapshots are furthest apart.
 fn go_back_and_forth(distance: Int) {
-  var store = mixer((1 << 20) + distance / 2)
+  var store = after_mixing((1 << 20) + distance / 2)
   repeat("going back and forth", 5000, Clock.monotonic() + 5s, _ => {
     for _ in 0..distance { undo(edit store) }
     for _ in 0..distance { redo(edit store) }
@@ -77,7 +78,7 @@ fn go_back_and_forth(distance: Int) {
 }
 
 fn edit_with_a_full_log() {
-  var store = mixer(1_000_000)
+  var store = after_mixing(1_000_000)
   repeat("undoing between dispatches and trims", 100_000, Clock.monotonic() + 5s, _ => {
     for action in 0..15 {
       _ = store.dispatch(action, mix)
@@ -94,7 +95,7 @@ fn add(take number: Int, more: Int) -> Step<Int, Int> { Step { state: number + m
 
 // First the newest step is very long, and then the oldest is.
 fn trim_by_steps_after_every_dispatch() {
-  var store = Mixer.new(0, plain(whole, are_equal))
+  var store = NumberStore.new(0, plain(whole, are_equal))
   deadline = Clock.monotonic() + 1s
   store.open_group()
   for _ in 0..2 {
