@@ -1,6 +1,7 @@
 #!/bin/bash
 # Counts how often the store calls each of its user's functions. They're pure, so no test in Stet can
 # see a call that's wasted. Here each one prints its name by `trace`.
+# A release refuses that, so the program is written out here and not kept in the package.
 set -euo pipefail
 mkdir -p tmp
 folder=$(mktemp -d tmp/call_counts.XXXXXX)

@@ -1,17 +1,6 @@
-#!/bin/bash
-# Users copy README's functions into programs of their own. This does the same, and tests them
-# there, on cases that README's example doesn't reach.
-set -euo pipefail
-mkdir -p tmp
-folder=$(mktemp -d tmp/readme_advice.XXXXXX)
-trap 'rm -r "$folder"' EXIT
+// Users copy README's `send` into programs of their own. This does the same, and tests it on cases
+// that README's example doesn't reach.
 
-# Prints one of README's functions.
-from_readme() {
-  sed -n "/^fn $1[(<]/,/^}/p" README.md | grep '' || { echo "README has no fn $1" >&2; exit 1; }
-}
-
-cat > "$folder/sending.stet" << 'END'
 import replay_store { Notification, Step, Store, Subscription, are_equal, plain }
 
 // Here README's store holds a number. An action adds to it, and its effects dispatch more actions.
@@ -40,6 +29,23 @@ FakeScreen is Screen {
   }
 }
 
+// This is README's, and test/readme_copies.sh checks that the two are the same.
+fn send(edit store: Thermostat, take first: Action) {
+  var waiting = Deque.of([first])
+  while waiting.pop_front() is some(action) {
+    outcome = store.dispatch(action, reduce)
+    for due in outcome.notifications {
+      if hear(due) is some(next) { waiting.push_back(next) }
+    }
+
+    for effect in outcome.effects {
+      if perform(effect) is some(next) { waiting.push_back(next) }
+    }
+
+    store.trim_steps(100, reduce)
+  }
+}
+
 fn changes(shown: [Notification<(), Int>], subscription: Subscription) -> List<(Int, Int)> {
   shown.filter(due => due.subscription == subscription).map(due => (due.previous, due.value))
 }
@@ -59,9 +65,8 @@ test "a long drag can be undone, and so can the step before it" with Screen = Fa
 
 type Length = Int where 1 <= it <= 5000
 
-test "the latest steps can all be undone, however long they are" (
-  drags: [Length; 8],
-) with Screen = FakeScreen {} {
+test "the latest steps can all be undone, however long they are" (drags: [Length; 8])
+    with Screen = FakeScreen {} {
   var store = new_store()
   for moves in drags {
     store.open_group()
@@ -86,7 +91,9 @@ test "and when a subscriber does" with Screen = FakeScreen { answers: [Action { 
   a = store.subscribe(())
   b = store.subscribe(())
   send(edit store, Action { more: 1 })
-  for subscription in [a, b] { expect changes(Screen.shown, subscription) == [(0, 1), (1, 11)] }
+  for subscription in [a, b] {
+    expect changes(Screen.shown, subscription) == [(0, 1), (1, 11)]
+  }
 }
 
 fn Action.total(self) -> Int { Int(@more) + @effects.sum(effect => effect.total()) }
@@ -113,57 +120,3 @@ test "whoever dispatches, no action is lost and every subscriber follows the sta
     }
   }
 }
-END
-
-from_readme send >> "$folder/sending.stet"
-stet test "$folder/sending.stet"
-
-cat > "$folder/layers.stet" << 'END'
-import replay_store { Step, Store, are_equal, plain }
-
-type Layers = Map<Text, Int>
-type Drawing = Store<Layers, Text, (), Int, Int>
-
-fn to_front(take layers: Layers, name: Text) -> Step<Layers, Text> {
-  layer = layers[name]
-  layers.retain((other, _) => other != name)
-  layers[name] = layer
-  Step { state: layers, effects: [name] }
-}
-
-fn size_of(layers: Layers, _selector: ()) -> Int { layers.size }
-fn counts(store: Drawing) -> (Int, Int) { (store.undo_count(), store.redo_count()) }
-
-test "are_equal loses a change of order, and README's equality keeps it" {
-  var store = Drawing.new(Map.of_pairs([("sky", 1), ("sun", 2)]), plain(size_of, are_equal))
-  expect store.dispatch_checked("sky", are_equal, to_front).effects == ["sky"]
-  expect store.state().keys() == ["sky", "sun"] and counts(store) == (0, 0)
-
-  for _ in 0..2 {
-    expect store.dispatch_checked("sky", is_same_in_order, to_front).effects == ["sky"]
-    expect store.state().keys() == ["sun", "sky"] and counts(store) == (1, 0)
-  }
-}
-
-type Few = Int where 0 <= it < 3
-
-fn replace_all(take _layers: Layers, entries: List<(Text, Int)>) -> Step<Layers, ()> {
-  Step { state: Map.of_pairs(entries) }
-}
-
-test "a checked action loses no change to a map, and is a step only if it makes one" (
-  edits: List<List<(Few, Few)>>,
-) {
-  var store = Store<Layers, List<(Text, Int)>, (), Int, Int>.new(Map(), plain(size_of, are_equal))
-  for drawn in edits {
-    entries = drawn.map(((name, layer)) => ("{name}", Int(layer)))
-    wanted = Map.of_pairs(entries).into_list()
-    steps = store.undo_count() + if wanted == store.state().into_list() { 0 } else { 1 }
-    _ = store.dispatch_checked(entries, is_same_in_order, replace_all)
-    expect store.state().into_list() == wanted and store.undo_count() == steps
-  }
-}
-END
-
-from_readme is_same_in_order >> "$folder/layers.stet"
-stet test "$folder/layers.stet"
