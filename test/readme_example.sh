@@ -1,5 +1,6 @@
 #!/bin/bash
-# Runs README's example as a user would, in a project of its own that adds this package.
+# Runs README's example as a user would, in a project of its own that adds this package, and
+# expects it to print what README says.
 set -euo pipefail
 folder=$(mktemp -d)
 trap 'rm -r "$folder"' EXIT
@@ -8,14 +9,16 @@ trap 'rm -r "$folder"' EXIT
 mkdir -p "$folder/package" "$folder/user/src"
 cp ./*.stet "$folder/package"
 cp package.stet "$folder/user"
-awk '/^```$/ { exit } inside; /^```stet$/ { inside = 1 }' README.md > "$folder/user/src/main.stet"
+
+# Prints README's first block of this kind.
+first_block() {
+  awk -v fence='```'"$1" 'inside && /^```$/ { exit } inside; $0 == fence { inside = 1 }' README.md
+}
+
+first_block stet > "$folder/user/src/main.stet"
+first_block text > "$folder/shown"
 
 cd "$folder/user"
 stet add ../package local/replay_store
 stet run src/main.stet > printed
-
-diff -u - printed << 'END'
-19.25 -> 18.75
-switch_boiler(true)
-replays: true
-END
+diff -u ../shown printed
