@@ -143,9 +143,15 @@ pub fn History.redo<State, Action, Effect: Owned>(
   if @redo_count == 0 { return false }
   @close_every_group()
 
-  // The step is the first undone action, and those after it that don't start another.
-  var next = @end
-  while next < @actions.size and (next == @end or not @starts_step[next]) { next += 1 }
+  // The step ends where the next one starts, or else with the list.
+  var next = @actions.size
+  for at in @end + 1..@actions.size {
+    if @starts_step[at] {
+      next = at
+      break
+    }
+  }
+
   proof replays_in_two_parts(@checkpoint, @actions[@trimmed..next], @end - @trimmed, reduce)
   @state = replay(@state, @actions[@end..next], reduce)
   @end = next
